@@ -6,7 +6,7 @@ import ./slope { Minute, Rain, Sample }
 pub const flood_level = 40
 
 // A stream, and the day's weather on its slope.
-pub data Catchment { stream: Stream, samples: List<Sample> }
+pub data Catchment { stream: Stream, samples: List<Sample>, gauge_fails_at: Minute? = none }
 
 pub data River { catchments: [Catchment; 3] }
 
