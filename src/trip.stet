@@ -1,0 +1,126 @@
+// One group's way down its canyon, and the messages that reach it.
+import ./gauges
+import ./island { Canyon, Cell, canyon_length }
+import ./river { River }
+import ./slope { Minute }
+
+// A group stops this long at a contact point, unless it hears from the base.
+pub const radio_wait = 8
+
+pub const completion_points = 100
+pub const stranding_penalty = 200
+
+// The minutes that a group takes over each cell.
+pub type Pace = Int where 3 <= it <= 5
+
+pub type Message = go_on | leave
+pub type Stage = descending | completed | climbed_out | stranded
+
+pub type Trip {
+  pub readonly pace: Pace,
+  pub readonly stage: Stage = :descending,
+  pub readonly cell: Cell = 0,
+  pub readonly minutes_in_cell: Size = 0,
+  // The message that the base is sending, until the group hears it.
+  pub readonly outbox: Message? = none,
+  // The last message that the group heard.
+  pub readonly orders: Message = :go_on,
+  // Whether it heard that message in this cell.
+  pub readonly has_heard: Bool = false,
+}
+  claim (@stage == :completed) == (@cell == canyon_length)
+
+pub fn Trip.new(pace: Pace) -> Trip { Trip { pace } }
+
+// Replaces any message that hasn't been heard yet.
+pub fn Trip.send(edit self, message: Message) {
+  // Sending changes nothing in the canyon.
+  claim self == if @stage == :descending { Trip { ..old self, outbox: message } } else { old self }
+
+  if @stage == :descending { @outbox = message }
+}
+
+pub fn Trip.is_in_contact(self, canyon: Canyon) -> Bool {
+  @stage == :descending and canyon.contact_points.has(@cell)
+}
+
+pub fn Trip.is_waiting_for_word(self, canyon: Canyon) -> Bool {
+  @is_in_contact(canyon) and not @has_heard
+}
+
+// Returns the minutes until the group leaves its cell, if it hears nothing more.
+pub fn Trip.minutes_left_in_cell(self, canyon: Canyon) -> Int {
+  stay = if @is_waiting_for_word(canyon) { @pace + radio_wait } else { @pace }
+  max(stay - @minutes_in_cell, 1)
+}
+
+// Plays the minute that ends at `now`.
+pub fn Trip.advance(edit self, canyon: Canyon, river: River, now: Minute) {
+  claim if old @stage != :descending { self == old self }
+
+  // A message is heard at a contact point, and waits everywhere else.
+  claim if old @stage == :descending and canyon.contact_points.has(old @cell) {
+    @orders == (old @outbox else old @orders) and @outbox is none
+  } else {
+    @orders == old @orders and @outbox == old @outbox
+  }
+
+  // The group can't skip a contact point or an exit.
+  claim @cell == old @cell or @cell == old @cell + 1
+
+  claim if old @stage == :descending and @stage != :completed {
+    (@stage == :climbed_out) == (@orders == :leave and canyon.exits.has(@cell))
+  }
+
+  claim if old @stage == :descending and @stage is :descending | :stranded {
+    (@stage == :stranded) == river.is_flooded(@cell, now)
+  }
+
+  // No group is caught by water that the base had no way to see.
+  claim if old @stage == :descending and @stage == :stranded {
+    gauges.showed_flood(river, @cell, now)
+  }
+
+  if @stage != :descending { return }
+
+  if @is_in_contact(canyon) and @outbox.take() is some(message) {
+    @orders = message
+    @has_heard = true
+  }
+
+  if @minutes_left_in_cell(canyon) > 1 {
+    @minutes_in_cell += 1
+  } else {
+    @cell += 1
+    @minutes_in_cell = 0
+    @has_heard = false
+  }
+
+  if @cell == canyon_length {
+    @stage = :completed
+  } else if @orders == :leave and canyon.exits.has(@cell) {
+    @stage = :climbed_out
+  } else if river.is_flooded(@cell, now) {
+    proof gauges.every_flood_is_shown_first(river, @cell, now)
+    @stage = :stranded
+  }
+}
+
+// A trip that's cut short earns a point for each cell.
+pub fn exit_points(exit: Cell) -> Int { exit }
+
+pub fn Trip.points(self) -> Int {
+  claim match @stage {
+    :descending => result == 0
+    :completed => result == 100
+    :climbed_out => 0 <= result < 100
+    :stranded => result == -200
+  }
+
+  match @stage {
+    :descending => 0
+    :completed => completion_points
+    :climbed_out => exit_points(@cell)
+    :stranded => -stranding_penalty
+  }
+}
