@@ -1,0 +1,36 @@
+const stormy = Outlook { storms: 6, heaviest_rain: 99, ground: (40, 70), failing_gauges: 4 }
+
+fn weather_for(seed: Int, outlook: Outlook) -> Weather {
+  var rng = random.new(seed)
+  generate(edit rng, outlook)
+}
+
+fn catchments(weather: Weather) -> List<Catchment> {
+  weather.rivers.flat_map(river => river.catchments.map(catchment => catchment))
+}
+
+test "a seed always gives the same weather, and another gives different weather" {
+  expect weather_for(1, stormy) == weather_for(1, stormy)
+  expect weather_for(1, stormy) != weather_for(2, stormy)
+}
+
+test "the weather follows the outlook" (seed: Int) {
+  slopes = catchments(weather_for(seed, stormy))
+  expect slopes.map(slope => slope.stream) == canyons.flat_map(canyon => canyon.streams.map(s => s))
+  expect slopes.count(slope => slope.gauge_fails_at is not none) == 4
+  expect slopes.all(slope => slope.samples.size == day_length)
+  expect slopes.all(slope => 40 <= slope.samples[0].wetness <= 70)
+}
+
+test "with no storms, no water runs" {
+  weather = weather_for(each(0..3), Outlook { ..stormy, storms: 0, ground: (100, 100) })
+  for now in 0..day_length { expect weather.rivers.all(river => river.flow(36, now) == 0) }
+}
+
+test "a storm builds, peaks and dies away as it drifts downwind" {
+  storm = Storm { peaks_at: 100, half_span: 40.0, center: 4.0, radius: 2.0, peak_rain: 80.0 }
+  expect storm.rain(:north, 4, each(60, 140)) == 0.0
+  expect storm.rain(:north, 4, 100) == 80.0
+  expect storm.rain(:north, 5, 120) > storm.rain(:north, 3, 120)
+  expect storm.rain(:south, 5, 120) < storm.rain(:south, 3, 120)
+}
