@@ -1,0 +1,59 @@
+// A day's three descents, which share one clock.
+import arrays
+import ./island { Canyon, canyons }
+import ./river { River }
+import ./slope { Minute }
+import ./trip { Message, Pace, Trip }
+import ./weather { Weather, Wind, setting_off }
+
+pub table Group | guide: Str | guests: Str            | pace: Pace {
+  club          | "Ines"     | "climbing club, quick" | 3
+  students      | "Maya"     | "students, steady"     | 4
+  family        | "Teva"     | "family, slow"         | 5
+}
+
+// Which canyon, from north to south.
+pub type Lane = Int where 0 <= it < 3
+
+pub data Descent { canyon: Canyon, river: River, group: Group, trip: Trip }
+
+pub type Day {
+  pub readonly wind: Wind,
+  pub readonly now: Minute,
+  pub readonly descents: [Descent; 3],
+}
+
+pub fn Day.new(weather: Weather, groups: [Group; 3]) -> Day {
+  descents = arrays.map([0, 1, 2], lane => Descent {
+    canyon: canyons[lane],
+    river: weather.rivers[lane],
+    group: groups[lane],
+    trip: Trip.new(groups[lane].pace),
+  })
+
+  Day { wind: weather.wind, now: setting_off, descents }
+}
+
+pub fn Day.send(edit self, lane: Lane, message: Message) {
+  // A message is for one group alone.
+  claim every other in 0..3 {
+    if other != lane { @descents[other] == (old @descents)[other] }
+  }
+
+  claim if @descents[lane].trip.stage == :descending { @descents[lane].trip.outbox == message }
+
+  @descents[lane].trip.send(message)
+}
+
+pub fn Day.advance(edit self) {
+  @now += 1
+  for edit descent in @descents { descent.trip.advance(descent.canyon, descent.river, @now) }
+}
+
+pub fn Day.is_over(self) -> Bool { @descents.all(descent => descent.trip.stage != :descending) }
+
+pub fn Day.points(self) -> Int { @descents.sum(descent => descent.trip.points()) }
+
+pub fn clock_time(minute: Minute) -> Text {
+  "{(7 + minute / 60).zero_pad(2)}:{(minute % 60).zero_pad(2)}"
+}

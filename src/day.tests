@@ -1,0 +1,37 @@
+import ./fixtures { day_with, morning_flood }
+
+fn Day.finish(edit self) {
+  while not @is_over() { @advance() }
+}
+
+expect clock_time(setting_off) == "08:00"
+expect clock_time(245) == "11:05"
+
+test "a day's points are those of its three trips" {
+  var day = day_with(morning_flood)
+  day.send(1, :leave)
+  expect day.points() == 0
+  day.finish()
+  expect day.descents.map(descent => descent.trip.stage) == [:stranded, :climbed_out, :completed]
+  expect day.points() == -200 + 8 + 100
+}
+
+test "a trip that has ended isn't counted again, and can't be changed" {
+  var day = day_with(morning_flood)
+  day.finish()
+  ended = day.descents
+  day.send(each(0..3), :leave)
+  day.advance()
+  expect day.descents == ended and day.points() == -200 + 100 + 100
+}
+
+test "the weather's record outlasts the slowest trip" {
+  calm = Weather {
+    wind: :north,
+    rivers: arrays.map(day_with([]).descents, descent => descent.river),
+  }
+
+  var day = Day.new(calm, [:family, :family, :family])
+  day.finish()
+  expect day.now < weather.day_length and day.points() == 300
+}
