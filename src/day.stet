@@ -6,10 +6,10 @@ import ./slope { Minute }
 import ./trip { Message, Pace, Trip }
 import ./weather { Weather, Wind, setting_off }
 
-pub table Group | guide: Str | guests: Str            | pace: Pace {
-  club          | "Ines"     | "climbing club, quick" | 3
-  students      | "Maya"     | "students, steady"     | 4
-  family        | "Teva"     | "family, slow"         | 5
+pub table Group | guide: Str | guests: Str             | pace: Pace {
+  club          | "Ines"     | "climbing club (quick)" | 3
+  students      | "Maya"     | "students (steady)"     | 4
+  family        | "Teva"     | "family party (slow)"   | 5
 }
 
 // Which canyon, from north to south.

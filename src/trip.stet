@@ -13,7 +13,11 @@ pub const stranding_penalty = 200
 // The minutes that a group takes over each cell.
 pub type Pace = Int where 3 <= it <= 5
 
-pub type Message = go_on | leave
+pub table Message | word: Str {
+  go_on           | "CONTINUE"
+  leave           | "LEAVE"
+}
+
 pub type Stage = descending | completed | climbed_out | stranded
 
 pub type Trip {

@@ -1,0 +1,182 @@
+// Draws one canyon: its slopes, the rain that's sliding down from them, and its group.
+//
+// A column is a minute of the water's travel, so rain that's drawn in one column reaches the canyon
+// together, and passes the cell that's drawn below it.
+import extra/tui { Color, Frame, Style }
+import ./day { Descent }
+import ./gauges { Severity }
+import ./island { Canyon, Cell, canyon_length }
+import ./river { Catchment }
+import ./slope { Minute, Sample }
+import ./trip { Trip }
+
+pub const width = 80
+pub const height = 6
+
+const table_width = 21
+const canyon_left = width - 1 - canyon_length
+const canyon_row = 4
+
+const bars = ["▁", "▂", "▃", "▄", "▅", "▆", "▇", "█"]
+
+pub const faint = Style { dim: true }
+pub const contact_style = Style { color: :magenta, bold: true }
+pub const exit_style = Style { color: :green, bold: true }
+
+pub table severity_color(severity: Severity) -> Color {
+  :light    => :cyan
+  :heavy    => :yellow
+  :flooding => :red
+}
+
+fn rain_style(sample: Sample) -> Style { Style { color: severity_color(gauges.severity(sample)) } }
+
+pub fn draw(descent: Descent, number: Int, now: Minute, is_selected: Bool) -> Frame {
+  var frame = Frame.new((width, height))
+  draw_title(edit frame, descent, number, is_selected)
+  draw_canyon(edit frame, descent.canyon)
+  for index, catchment in descent.river.catchments {
+    draw_stream(edit frame, catchment, 1 + index, now)
+  }
+
+  for index, catchment in descent.river.catchments {
+    draw_readings(edit frame, catchment, 1 + index, now)
+    draw_rain(edit frame, catchment, 1 + index, now)
+  }
+
+  draw_group(edit frame, descent.trip)
+  (status, status_style) = status_line(descent)
+  frame.put(1, canyon_row, status, status_style)
+  (message, message_style) = message_line(descent)
+  frame.put(1, canyon_row + 1, message, message_style)
+  frame
+}
+
+fn draw_title(edit frame: Frame, descent: Descent, number: Int, is_selected: Bool) {
+  rule = if is_selected { "━" } else { "─" }
+  frame.put(0, 0, rule.repeat(width), Style { dim: not is_selected })
+  frame.put(1, 0, " {number} {descent.canyon.name} ", Style { bold: true, reverse: is_selected })
+  frame.append(" {descent.group.guide}'s {descent.group.guests} ", Style { dim: not is_selected })
+}
+
+fn draw_canyon(edit frame: Frame, canyon: Canyon) {
+  frame.put(canyon_left, canyon_row, "═".repeat(canyon_length), Style {})
+  for point in canyon.contact_points {
+    frame.put(canyon_left + point, canyon_row, "R", contact_style)
+  }
+
+  for exit in canyon.exits {
+    frame.put(canyon_left + exit, canyon_row, "E", exit_style)
+    frame.put(canyon_left + exit - 1, canyon_row + 1, "+{trip.exit_points(exit)}", faint)
+  }
+
+  frame.put(width - 1, canyon_row, "⚑", exit_style)
+  frame.put(width - 4, canyon_row + 1, "+{trip.completion_points}", faint)
+}
+
+// Returns the column in which this minute's rain is drawn.
+fn source_column(catchment: Catchment) -> Int {
+  canyon_left + catchment.stream.joins_at - catchment.stream.length
+}
+
+fn draw_stream(edit frame: Frame, catchment: Catchment, row: Int, now: Minute) {
+  source = source_column(catchment)
+  junction = canyon_left + catchment.stream.joins_at
+  for column in table_width + 1..source - 2 by 2 { frame.put(column, row, "·", faint) }
+  if gauges.has_failed(catchment, now) {
+    frame.put(source - 1, row, "✕", Style { color: :red, bold: true })
+  } else {
+    frame.put(source - 1, row, "▲", Style { color: :green })
+  }
+
+  frame.put(source, row, "─".repeat(catchment.stream.length) + "╮", faint)
+  for below in row + 1..canyon_row { frame.put(junction, below, "│", faint) }
+  frame.put(junction, canyon_row, if junction == canyon_left { "╘" } else { "╧" }, Style {})
+}
+
+// Shows the latest report in numbers.
+fn draw_readings(edit frame: Frame, catchment: Catchment, row: Int, now: Minute) {
+  frame.put(1, row, catchment.stream.name, Style {})
+  sample = gauges.reading(catchment, gauges.reported_until(catchment, now), now) else return
+  frame.put(
+    11,
+    row,
+    "{sample.rain}".pad_start(4),
+    if sample.rain == 0 { faint } else { rain_style(sample) },
+  )
+  frame.put(15, row, "{sample.wetness}%".pad_start(5), Style {
+    dim: sample.wetness < 70,
+    bold: sample.wetness >= 70,
+  })
+}
+
+fn draw_rain(edit frame: Frame, catchment: Catchment, row: Int, now: Minute) {
+  source = source_column(catchment)
+  for column in source..width {
+    match gauges.reading(catchment, now - (column - source), now) {
+      none => frame.put(column, row, "?", faint)
+      some(sample) if sample.rain > 0 => {
+        frame.put(column, row, bars[min(sample.rain / 10, bars.size - 1)], rain_style(sample))
+      }
+      else => {}
+    }
+  }
+}
+
+fn draw_group(edit frame: Frame, trip: Trip) {
+  (mark, color) = match trip.stage {
+    :descending => ("@", Color.usual)
+    :completed | :climbed_out => ("✓", Color.green)
+    :stranded => ("!", Color.red)
+  }
+
+  frame.put(canyon_left + trip.cell, canyon_row, mark, Style { color, bold: true, reverse: true })
+}
+
+// Returns the minutes until the group is at a cell ahead, if it doesn't stop on the way.
+fn minutes_to(cell: Cell, descent: Descent) -> Int {
+  trip = descent.trip
+  trip.minutes_left_in_cell(descent.canyon) + (cell - trip.cell - 1) * trip.pace
+}
+
+fn status_line(descent: Descent) -> (Text, Style) {
+  trip = descent.trip
+  match trip.stage {
+    :completed => ("Trip completed. +{trip.points()}", exit_style)
+    :climbed_out => ("Climbed out safely. +{trip.points()}", Style { color: :green })
+    :stranded => ("STRANDED on a ledge. {trip.points()}", Style { color: :red, bold: true })
+    :descending if trip.is_waiting_for_word(descent.canyon) => {
+      minutes = trip.minutes_left_in_cell(descent.canyon)
+      (" ON THE RADIO, going on in {minutes} min ", Style { ..contact_style, reverse: true })
+    }
+    :descending if trip.is_in_contact(descent.canyon) =>
+      ("On the radio, about to move", contact_style)
+    :descending => (whats_next(descent), Style {})
+  }
+}
+
+fn whats_next(descent: Descent) -> Text {
+  canyon = descent.canyon
+  trip = descent.trip
+  if trip.orders == :leave and canyon.exits.first_where(exit => exit > trip.cell) is some(exit) {
+    return "Making for the exit, {minutes_to(exit, descent)} min away"
+  }
+
+  match canyon.contact_points.first_where(point => point > trip.cell) {
+    some(point) => "Out of contact, next radio in {minutes_to(point, descent)} min"
+    none => "No more contact, {minutes_to(canyon_length, descent)} min to the finish"
+  }
+}
+
+fn message_line(descent: Descent) -> (Text, Style) {
+  trip = descent.trip
+  if trip.stage != :descending { return ("", faint) }
+  can_arrive = descent.canyon.contact_points.any(point => point >= trip.cell)
+  match trip.outbox {
+    some(message) if can_arrive => ("{message.word} sent, not heard yet", Style { color: :yellow })
+    some(message) => ("{message.word} can't reach them", Style { color: :red })
+    none if trip.has_heard or trip.orders == :leave =>
+      ("{trip.orders.word} heard", Style { color: :green })
+    none => ("", faint)
+  }
+}

@@ -1,0 +1,68 @@
+import ./day { Day }
+import ./fixtures { Burst, day_with, morning_flood }
+
+fn Day.run_until(edit self, minute: Minute) {
+  while @now < minute { @advance() }
+}
+
+fn fern_gorge(day: Day) -> Text { draw(day.descents[0], 1, day.now, true).text() }
+
+fn row_of(frame: Frame, row: Int) -> Text { frame.text().lines()[row] }
+
+test "a lane shows the readings, the rain on its way, the marked points and the group" {
+  var day = day_with([
+    Burst { slope: 2, from: 60, until: 70, rain: 35 },
+    Burst { slope: 0, from: 75, until: 90, rain: 70 },
+  ])
+  day.run_until(85)
+  expect fern_gorge(day).lines()[1..] == [
+    " Mossback    70 100%  · · · · · · ▲███████████───────────────────╮",
+    " Cloud Pass   0  50%  ·  ▲──────────────────────────╮            │",
+    " The Piton    0  50%  ▲────────────────▄▄▄▄▄▄▄▄▄▄   │            │",
+    " Out of contact, next radio in 27 min      ╘═R═@E═══╧═R══E════R═E╧═══R══E══════⚑",
+    "                                               +5       +14    +21     +29  +100",
+  ]
+}
+
+test "every stream's gauge is drawn, clear of the readings" {
+  descent = day_with([]).descents[each(0..3)]
+  expect descent.river.catchments.all(catchment => source_column(catchment) - 1 > table_width)
+}
+
+test "rain is drawn right above the cell that its water is passing" {
+  slope = each(0..3)
+  var day = day_with([Burst { slope, from: 70, until: 71, rain: 99 }])
+  cell = each(22, 30, 36)
+  while not day.descents[0].river.is_flooded(cell, day.now) { day.advance() }
+  expect fern_gorge(day).lines()[1 + slope].char_list().find('█') == canyon_left + cell
+}
+
+test "rain that hasn't been reported isn't drawn" {
+  var descent = copy day_with([Burst { slope: 2, from: 72, until: 90, rain: 99 }]).descents[0]
+  descent.river.catchments[2].gauge_fails_at = 65
+  expect row_of(draw(descent, 1, 74, true), 3).starts_with(" The Piton    0  50%  ✕????──")
+  expect row_of(draw(descent, 1, 80, true), 3).starts_with(" The Piton   99 100%  ✕█████████──")
+}
+
+test "a lane follows a message from the base to the exit" {
+  var day = day_with([])
+  day.send(0, :leave)
+  expect fern_gorge(day).contains("LEAVE sent, not heard yet")
+  expect fern_gorge(day).contains("next radio in 8 min")
+  day.run_until(68)
+  expect fern_gorge(day).contains("ON THE RADIO")
+  day.run_until(72)
+  expect fern_gorge(day).contains("LEAVE heard") and fern_gorge(day).contains("exit, 8 min away")
+  day.run_until(80)
+  expect fern_gorge(day).contains("Climbed out safely. +5")
+}
+
+test "a lane says when a message can't arrive, and when a group is stranded" {
+  var calm = day_with([]), flooded = day_with(morning_flood)
+  calm.run_until(200)
+  calm.send(0, :leave)
+  expect fern_gorge(calm).contains("LEAVE can't reach them")
+  expect fern_gorge(calm).contains("36 min to the finish")
+  flooded.run_until(140)
+  expect fern_gorge(flooded).contains("STRANDED on a ledge. -200")
+}
