@@ -17,6 +17,11 @@ pub type Lane = Int where 0 <= it < 3
 
 pub data Descent { canyon: Canyon, river: River, group: Group, trip: Trip }
 
+// Returns whether the group is waiting on the radio, and the base has nothing on its way to it.
+pub fn Descent.needs_answer(self) -> Bool {
+  @trip.is_waiting_for_word(@canyon) and @trip.outbox is none
+}
+
 pub type Day {
   pub readonly wind: Wind,
   pub readonly now: Minute,
