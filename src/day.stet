@@ -22,6 +22,17 @@ pub fn Descent.needs_answer(self) -> Bool {
   @trip.is_waiting_for_word(@canyon) and @trip.outbox is none
 }
 
+// Returns how and when the trip would end, if nothing were sent after `start`.
+pub fn Descent.left_alone(self, start: Minute) -> (Trip, Minute) {
+  var trip = @trip, now = start
+  while trip.stage == :descending {
+    now += 1
+    trip.advance(@canyon, @river, now)
+  }
+
+  (trip, now)
+}
+
 pub type Day {
   pub readonly wind: Wind,
   pub readonly now: Minute,

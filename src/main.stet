@@ -41,7 +41,7 @@ fn main() -> u8 {
   options = cli.read<Options>("canyon") catch e { return cli.report(e) }
   var rng = random.new(options.seed else Random.below(1_000_000))
   outlook = weather.Outlook { storms: 4, heaviest_rain: 90, ground: (30, 70), failing_gauges: 1 }
-  var app = App.new(dealer.deal(edit rng, outlook))
+  var app = App.new(dealer.deal(edit rng, outlook, floods: 1))
   ending = run_on_screen(edit app) catch e {
     return io.report(1, "canyon: can't use the terminal: {e}")
   }

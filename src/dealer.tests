@@ -1,0 +1,65 @@
+import ./fixtures { Burst, day_with }
+import ./lane
+
+const showers = Outlook { storms: 5, heaviest_rain: 80, ground: (20, 55), failing_gauges: 3 }
+
+test "a calm day is fair" { expect is_fair(day_with([])) }
+
+test "a flood that starts from a clear sky is unfair, and one that builds up is fair" {
+  sudden = Burst { slope: 2, from: 110, until: 130, rain: 60 }
+  expect not is_fair(day_with([sudden]))
+  expect is_fair(day_with([Burst { slope: 2, from: 70, until: 110, rain: 20 }, sudden]))
+}
+
+test "a warning that comes too late for the exit is unfair" {
+  expect not is_fair(day_with([Burst { slope: 2, from: 50, until: 130, rain: 60 }]))
+}
+
+test "a warning lasts until its water has gone by" {
+  river = day_with([Burst { slope: 1, from: 100, until: 101, rain: 20 }]).descents[0].river
+  expect [99, 100, 128, 129].map(now => shows_warning(river, 11, now)) == [false, true, true, false]
+}
+
+// Judges by the picture alone: is there a yellow or red bar above the group or to its left?
+fn looks_dangerous(descent: Descent, now: Minute) -> Bool {
+  frame = lane.draw(descent, 1, now, false)
+  group = frame.text().lines()[4].char_list().find('@') else panic("the group isn't drawn")
+  for runs in frame.runs()[1..4] {
+    var column = 0
+    for run in runs {
+      is_bar = run.text.chars.any(char => char is '▁'..='█')
+      if is_bar and run.style.color is :yellow | :red and column <= group { return true }
+      column += run.text.char_count()
+    }
+  }
+
+  false
+}
+
+test "a player who heeds the colors strands nobody, however they dawdle" (seed: Int, delay: u8) {
+  set_time_limit(120s)
+  var rng = random.new(seed)
+  var day = deal(edit rng, showers, floods: 2)
+  while not day.is_over() {
+    for lane_index in 0..3 {
+      descent = day.descents[lane_index]
+      if not descent.needs_answer() { continue }
+      is_last_chance = descent.trip.minutes_left_in_cell(descent.canyon) == 1
+      if is_last_chance or rng.below(1 + delay % 12) == 0 {
+        day.send(lane_index, if looks_dangerous(descent, day.now) { :leave } else { :go_on })
+      }
+    }
+
+    day.advance()
+  }
+
+  expect day.descents.all(descent => descent.trip.stage != :stranded)
+}
+
+test "a player who says nothing strands as many groups as the dealer meant" {
+  floods = each(0..3)
+  var rng = random.new(each(0..5))
+  var day = deal(edit rng, showers, floods)
+  while not day.is_over() { day.advance() }
+  expect day.descents.count(descent => descent.trip.stage == :stranded) == floods
+}
