@@ -57,7 +57,7 @@ pub fn is_fair(day: Day) -> Bool {
   day.descents.all(descent => is_safe_with_care(descent, day.now))
 }
 
-fn strandings_if_silent(day: Day) -> Int {
+pub fn strandings_if_silent(day: Day) -> Int {
   day.descents.count(descent => descent.left_alone(day.now).0.stage == :stranded)
 }
 

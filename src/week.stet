@@ -1,0 +1,75 @@
+// A game: five days, each with its own kind of weather.
+import random
+import ./day { Day, Lane }
+import ./dealer
+import ./trip { Message }
+import ./weather { Outlook }
+
+pub table Weekday | title: Str  | forecast: Str {
+  monday          | "Monday"    | "A dry week has left the ground thirsty, and it will drink most of a shower. But a cloudburst that lingers will fill it."
+  tuesday         | "Tuesday"   | "Showers are scattered along the range. Streams that are harmless alone can make a flood where they meet."
+  wednesday       | "Wednesday" | "It rained all night on the tops, and the ground is soaked. Even a modest shower will run straight off."
+  thursday        | "Thursday"  | "Lightning has been at the relay mast, and gauges will fail. The huts will phone in what they miss, but late."
+  friday          | "Friday"    | "A front is crossing the mountain, with storm after storm on wet ground. On the coast it's another perfect day."
+}
+
+table outlook(weekday: Weekday) -> Outlook {
+  :monday    => Outlook { storms: 3, heaviest_rain: 99, ground: (15, 45), failing_gauges: 0 }
+  :tuesday   => Outlook { storms: 5, heaviest_rain: 75, ground: (20, 55), failing_gauges: 0 }
+  :wednesday => Outlook { storms: 5, heaviest_rain: 50, ground: (65, 95), failing_gauges: 1 }
+  :thursday  => Outlook { storms: 5, heaviest_rain: 70, ground: (30, 70), failing_gauges: 5 }
+  :friday    => Outlook { storms: 7, heaviest_rain: 65, ground: (45, 80), failing_gauges: 2 }
+}
+
+// The fewest and the most groups that a silent base would lose. It varies, so that one canyon's
+// fate doesn't give away another's.
+table floods(weekday: Weekday) -> (Int, Int) {
+  :monday               => (1, 1)
+  :tuesday or :thursday => (0, 2)
+  :wednesday            => (1, 2)
+  :friday               => (1, 3)
+}
+
+fn deal(seed: Int, weekday: Weekday) -> Day {
+  claim dealer.is_fair(result)
+
+  var rng = random.stream(seed, Int(weekday))
+  (fewest, most) = floods(weekday)
+  flood_count = rng.between(fewest, most)
+  dealer.deal(edit rng, outlook(weekday), flood_count)
+}
+
+pub type Week {
+  pub readonly seed: Int,
+  pub readonly weekday: Weekday,
+  pub readonly today: Day,
+  pub readonly past: List<Day>,
+}
+  claim @past.size == Int(@weekday)
+
+pub fn Week.new(seed: Int) -> Week {
+  claim dealer.is_fair(result.today)
+
+  Week { seed, weekday: :monday, today: deal(seed, :monday), past: [] }
+}
+
+pub fn Week.send(edit self, lane: Lane, message: Message) { @today.send(lane, message) }
+
+pub fn Week.advance(edit self) { @today.advance() }
+
+pub fn Week.score(self) -> Int { @past.sum(day => day.points()) + @today.points() }
+
+// Returns false, and does nothing, if today isn't over or is the last day.
+pub fn Week.start_next_day(edit self) -> Bool {
+  claim result == ((old @today).is_over() and old @weekday != :friday)
+  claim if result { dealer.is_fair(@today) } else { self == old self }
+
+  // A day that's over is kept just as it ended, and only once.
+  claim if result { @past == old @past + [old @today] }
+
+  if not @today.is_over() { return false }
+  next = Weekday.all.get(Int(@weekday) + 1) else return false
+  @past.push(replace(edit @today, deal(@seed, next)))
+  @weekday = next
+  true
+}
