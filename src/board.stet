@@ -3,23 +3,26 @@ import extra/tui { Frame, Style }
 import ./app { App }
 import ./day { clock_time }
 import ./gauges { Severity }
-import ./lane { faint }
-
-pub const width = lane.width
-pub const height = 24
+import ./lane
+import ./page { faint, put_keys, strong, width }
 
 const lanes_top = 2
 
 pub fn draw(app: App) -> Frame {
-  var frame = Frame.new((width, height))
+  var frame = page.blank()
   draw_heading(edit frame, app)
   draw_legend(edit frame)
-  for index, descent in app.day.descents {
-    drawn = lane.draw(descent, index + 1, app.day.now, index == app.selected)
+  for index, descent in app.week.today.descents {
+    drawn = lane.draw(descent, index + 1, app.week.today.now, index == app.selected)
     frame.put_frame(0, lanes_top + index * lane.height, drawn)
   }
 
-  draw_keys(edit frame, [
+  if app.screen == :evening {
+    put_keys(edit frame, [("enter", "end the day"), ("q", "quit")])
+    return frame
+  }
+
+  put_keys(edit frame, [
     ("1-3", "group"),
     ("c", "continue"),
     ("l", "leave"),
@@ -31,16 +34,16 @@ pub fn draw(app: App) -> Frame {
 }
 
 fn draw_heading(edit frame: Frame, app: App) {
-  frame.put(1, 0, clock_time(app.day.now), Style { bold: true })
+  frame.put(1, 0, "{app.week.weekday.title} {clock_time(app.week.today.now)}  ", strong)
   if app.is_paused {
-    frame.put(8, 0, " PAUSED ", Style { color: :yellow, bold: true, reverse: true })
+    frame.append(" PAUSED ", Style { color: :yellow, bold: true, reverse: true })
   } else {
-    frame.put(8, 0, if app.is_fast { "»»" } else { "»" }, faint)
+    frame.append(if app.is_fast { "»»" } else { "»" }, faint)
   }
 
-  frame.put(22, 0, "Storms drift {if app.day.wind == :north { "↓" } else { "↑" }}", Style {})
-  score = "Score {app.day.points()}"
-  frame.put(width - 1 - score.size, 0, score, Style { bold: true })
+  frame.put(33, 0, "Storms drift {app.week.today.wind.arrow}", Style {})
+  score = "Score {app.week.score()}"
+  frame.put(width - 1 - score.size, 0, score, strong)
 }
 
 fn draw_legend(edit frame: Frame) {
@@ -54,13 +57,4 @@ fn draw_legend(edit frame: Frame) {
   frame.append(" radio  ", faint)
   frame.append("E", lane.exit_style)
   frame.append(" exit", faint)
-}
-
-// Lists keys, each with what it does, on the last row.
-pub fn draw_keys(edit frame: Frame, keys: [(Str, Str)]) {
-  frame.put(0, height - 1, " ", faint)
-  for (key, action) in keys {
-    frame.append(key, Style { bold: true })
-    frame.append(" {action}  ", faint)
-  }
 }

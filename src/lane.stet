@@ -6,11 +6,11 @@ import extra/tui { Color, Frame, Style }
 import ./day { Descent }
 import ./gauges { Severity }
 import ./island { Canyon, Cell, canyon_length }
+import ./page { faint, width }
 import ./river { Catchment }
 import ./slope { Minute, Sample }
 import ./trip { Trip }
 
-pub const width = 80
 pub const height = 6
 
 const table_width = 21
@@ -19,7 +19,6 @@ const canyon_row = 4
 
 const bars = ["▁", "▂", "▃", "▄", "▅", "▆", "▇", "█"]
 
-pub const faint = Style { dim: true }
 pub const contact_style = Style { color: :magenta, bold: true }
 pub const exit_style = Style { color: :green, bold: true }
 

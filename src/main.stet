@@ -3,14 +3,11 @@
 // Rain Above the Canyon, a game of watching rain gauges and calling groups out of canyons in time.
 import cli
 import io
-import random
 import screen_io { ScreenIo }
 import terminal
 import extra/term_ui as ui
 import ./app { App }
-import ./dealer
 import ./view
-import ./weather
 
 // Watch the mountain's rain gauges, and call your groups out of the canyons in time.
 data Options {
@@ -39,9 +36,7 @@ fn run_on_screen(edit app: App) -> ui.Ending {
 
 fn main() -> u8 {
   options = cli.read<Options>("canyon") catch e { return cli.report(e) }
-  var rng = random.new(options.seed else Random.below(1_000_000))
-  outlook = weather.Outlook { storms: 4, heaviest_rain: 90, ground: (30, 70), failing_gauges: 1 }
-  var app = App.new(dealer.deal(edit rng, outlook, floods: 1))
+  var app = App.new(options.seed else Random.below(1_000_000))
   ending = run_on_screen(edit app) catch e {
     return io.report(1, "canyon: can't use the terminal: {e}")
   }

@@ -3,15 +3,18 @@ import extra/term_ui as ui
 import extra/tui { Frame }
 import ./app { App }
 import ./board
+import ./cards
+import ./page
 
 // This runs again after every key or timer, so it changes the state only inside a handler.
 pub fn show(edit app: App) {
   ui.with_size((columns, rows) => {
     // The clock stands still while the player can't see the gauges.
-    if columns < board.width or rows < board.height {
-      ui.text("This needs a terminal of {board.width} by {board.height}. Enlarge it, or press q.")
+    if columns < page.width or rows < page.height {
+      ui.text("This needs a terminal of {page.width} by {page.height}. Enlarge it, or press q.")
     } else {
-      watch(edit app)
+      handle_keys(edit app)
+      center(draw(app))
     }
   })
 
@@ -30,6 +33,19 @@ fn center(picture: Frame) {
   })
 }
 
+fn draw(app: App) -> Frame {
+  match app.screen {
+    :morning => cards.morning(app.week)
+    :watching | :evening => board.draw(app)
+    :results => cards.results(app.week)
+  }
+}
+
+fn handle_keys(edit app: App) {
+  if app.screen == :watching { return watch(edit app) }
+  if ui.is_pressed(:enter) { app.proceed() }
+}
+
 fn watch(edit app: App) {
   if ui.is_pressed(:char('1')) { app.select(0) }
   if ui.is_pressed(:char('2')) { app.select(1) }
@@ -40,6 +56,5 @@ fn watch(edit app: App) {
   if is_letter('l') { app.send(:leave) }
   if is_letter('f') { app.toggle_fast() }
   if ui.is_pressed(:char(' ')) { app.toggle_pause() }
-  if app.is_running() and ui.every("minute", app.minute_length()) { app.tick() }
-  center(board.draw(app))
+  if not app.is_paused and ui.every("minute", app.minute_length()) { app.tick() }
 }

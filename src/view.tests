@@ -1,4 +1,4 @@
-import ./fixtures { day_with, morning_flood }
+import ./week
 
 const up = "\x1b[A"
 const down = "\x1b[B"
@@ -6,9 +6,10 @@ const down = "\x1b[B"
 // A player at the game, with no terminal.
 type Player { app: App, session: ui.Session }
 
+// Starts as Monday's groups set off.
 fn Player.new() -> Player {
-  var player = Player { app: App.new(day_with(morning_flood)), session: ui.Session.new((80, 24)) }
-  _ = player.screen()
+  var player = Player { app: App.new(1), session: ui.Session.new((80, 24)) }
+  player.press("\r")
   player
 }
 
@@ -31,7 +32,8 @@ fn Player.wait(edit self, time: Duration) {
 test "a number or an arrow chooses the group that a message is for" {
   var player = Player.new()
   player.press("2l{up}C{up}{down}{up}")
-  expect player.app.day.descents.map(descent => descent.trip.outbox) == [:go_on, :leave, none]
+  expect player.app.week.today.descents.map(descent => descent.trip.outbox)
+    == [:go_on, :leave, none]
   expect player.app.selected == 2
 }
 
@@ -50,9 +52,8 @@ test "the clock runs, goes faster and pauses" {
 test "the clock slows while a group waits for an answer" {
   var player = Player.new()
   player.press("f")
-  player.wait(3s)
-  expect player.screen().contains("ON THE RADIO") and player.app.minute_length() == 900ms
-  expect player.app.day.now <= 71
+  while not player.screen().contains("ON THE RADIO") { player.wait(100ms) }
+  expect player.app.minute_length() == 900ms
   player.press("c")
   expect player.app.minute_length() == 100ms
 }
@@ -71,4 +72,31 @@ test "a screen of any size can be drawn, and q quits" (columns: u8, rows: u8) {
   player.session.resize((Int(columns), Int(rows)))
   player.press("q")
   expect player.session.has_quit()
+}
+
+fn Player.finish_day(edit self) {
+  while @app.screen == :watching {
+    @session.advance(1s)
+    _ = @screen()
+  }
+}
+
+test "a week runs from Monday morning to the results, and then another can begin" {
+  var player = Player.new()
+  for weekday in week.Weekday.all {
+    expect player.screen().contains("{weekday.title} 08:00")
+    player.press("1l2l3l\r")
+    player.finish_day()
+    expect player.screen().contains("end the day")
+    player.press("\r")
+    if weekday != :friday {
+      expect player.screen().contains("Day {Int(weekday) + 2} of 5")
+      player.press("\r")
+    }
+  }
+
+  expect player.screen().count("called out") == 15
+  expect player.screen().contains("score is {5 * (5 + 8 + 9)}")
+  player.press("\r")
+  expect player.screen().contains("Day 1 of 5    Score 0") and player.app.week.seed == 2
 }

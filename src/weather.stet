@@ -15,9 +15,9 @@ const slope_count = 9
 // How far a storm drifts in a minute.
 const drift = 0.035
 
-pub table Wind | southward: F64 {
-  north        | 1.0
-  south        | -1.0
+pub table Wind | southward: F64 | arrow: Str {
+  north        | 1.0            | "↓"
+  south        | -1.0           | "↑"
 }
 
 pub data Outlook {

@@ -5,12 +5,37 @@ import ./dealer
 import ./trip { Message }
 import ./weather { Outlook }
 
-pub table Weekday | title: Str  | forecast: Str {
-  monday          | "Monday"    | "A dry week has left the ground thirsty, and it will drink most of a shower. But a cloudburst that lingers will fill it."
-  tuesday         | "Tuesday"   | "Showers are scattered along the range. Streams that are harmless alone can make a flood where they meet."
-  wednesday       | "Wednesday" | "It rained all night on the tops, and the ground is soaked. Even a modest shower will run straight off."
-  thursday        | "Thursday"  | "Lightning has been at the relay mast, and gauges will fail. The huts will phone in what they miss, but late."
-  friday          | "Friday"    | "A front is crossing the mountain, with storm after storm on wet ground. On the coast it's another perfect day."
+pub table Weekday | title: Str {
+  monday          | "Monday"
+  tuesday         | "Tuesday"
+  wednesday       | "Wednesday"
+  thursday        | "Thursday"
+  friday          | "Friday"
+}
+
+pub fn Weekday.forecast(self) -> [Str; 2] {
+  match self {
+    :monday => [
+      "A dry week has left the ground thirsty, and it will drink",
+      "most of a shower. But a cloudburst that lingers will fill it.",
+    ]
+    :tuesday => [
+      "Showers are scattered along the range. Streams that are",
+      "harmless alone can make a flood where they meet.",
+    ]
+    :wednesday => [
+      "It rained all night on the tops, and the ground is soaked.",
+      "Even a modest shower will run straight off.",
+    ]
+    :thursday => [
+      "Lightning has been at the relay mast, and gauges will fail.",
+      "The huts will phone in what they miss, but late.",
+    ]
+    :friday => [
+      "A front is crossing the mountain, with storm after storm",
+      "on wet ground. In the canyons, it's another perfect day.",
+    ]
+  }
 }
 
 table outlook(weekday: Weekday) -> Outlook {

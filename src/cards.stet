@@ -1,0 +1,51 @@
+// The screens between days.
+import extra/tui { Frame, Style }
+import ./page { faint, put_centered, put_keys, strong }
+import ./trip { Stage }
+import ./week { Week, Weekday }
+import ./island
+
+const text_top = 13
+
+pub fn morning(week: Week) -> Frame {
+  var frame = page.blank()
+  put_centered(edit frame, text_top, week.weekday.title, strong)
+  progress = "Day {week.past.size + 1} of {Weekday.all.size}    Score {week.score()}"
+  put_centered(edit frame, text_top + 1, progress, faint)
+  for index, line in week.weekday.forecast() {
+    put_centered(edit frame, text_top + 3 + index, line, Style {})
+  }
+
+  drift = "The wind is from the {week.today.wind.name}, so storms drift {week.today.wind.arrow}"
+  put_centered(edit frame, text_top + 6, drift, Style { color: :cyan })
+  put_keys(edit frame, [("enter", "send the groups in"), ("q", "quit")])
+  frame
+}
+
+table outcome(stage: Stage) -> (Str, Style) {
+  :descending  => ("descending", Style {})
+  :completed   => ("completed", Style { color: :green })
+  :climbed_out => ("called out", Style {})
+  :stranded    => ("STRANDED", Style { color: :red, bold: true })
+}
+
+pub fn results(week: Week) -> Frame {
+  var frame = page.blank()
+  for lane, canyon in island.canyons { frame.put(25 + 13 * lane, text_top, canyon.name, faint) }
+  for index, day in week.past + [week.today] {
+    row = text_top + 1 + index
+    frame.put(13, row, Weekday.all[index].title, Style {})
+    for lane, descent in day.descents {
+      (word, style) = outcome(descent.trip.stage)
+      frame.put(25 + 13 * lane, row, word, style)
+    }
+
+    frame.put(62, row, "{day.points()}".pad_start(5), Style {})
+  }
+
+  put_centered(edit frame, text_top + 7, "The week's score is {week.score()}.", strong)
+  put_keys(edit frame, [("enter", "play another week"), ("q", "quit")])
+  seed = "--seed {week.seed}"
+  frame.put(page.width - 1 - seed.size, page.height - 1, seed, faint)
+  frame
+}
