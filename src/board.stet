@@ -1,12 +1,15 @@
 // Draws the base's wall: the clock, the three canyons and the keys.
 import extra/tui { Frame, Style }
 import ./app { App }
-import ./day { clock_time }
+import ./day { Day, clock_time }
 import ./gauges { Severity }
 import ./lane
 import ./page { faint, put_keys, strong, width }
+import ./radio { Tone }
 
 const lanes_top = 2
+const log_top = lanes_top + 3 * lane.height
+const log_rows = 3
 
 pub fn draw(app: App) -> Frame {
   var frame = page.blank()
@@ -17,6 +20,7 @@ pub fn draw(app: App) -> Frame {
     frame.put_frame(0, lanes_top + index * lane.height, drawn)
   }
 
+  draw_log(edit frame, app.week.today)
   if app.screen == :evening {
     put_keys(edit frame, [("enter", "end the day"), ("q", "quit")])
     return frame
@@ -57,4 +61,18 @@ fn draw_legend(edit frame: Frame) {
   frame.append(" radio  ", faint)
   frame.append("E", lane.exit_style)
   frame.append(" exit", faint)
+}
+
+table tone_color(tone: Tone) -> tui.Color {
+  :routine => :usual
+  :good    => :green
+  :bad     => :red
+}
+
+fn draw_log(edit frame: Frame, day: Day) {
+  for index, entry in radio.log(day).last_items(log_rows) {
+    is_stale = day.now - entry.minute > 10
+    frame.put(1, log_top + index, "{clock_time(entry.minute)} ", faint)
+    frame.append(entry.text, Style { color: tone_color(entry.tone), dim: is_stale })
+  }
 }

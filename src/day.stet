@@ -15,7 +15,13 @@ pub table Group | guide: Str | guests: Str             | pace: Pace {
 // Which canyon, from north to south.
 pub type Lane = Int where 0 <= it < 3
 
-pub data Descent { canyon: Canyon, river: River, group: Group, trip: Trip }
+// A trip at the start of a minute, with whatever had been sent to it, and at the end.
+pub data Step { before: Trip, after: Trip }
+
+pub data Descent { canyon: Canyon, river: River, group: Group, trip: Trip, steps: List<Step> = [] }
+
+// Returns the step that ended at this minute, which has to have been played.
+pub fn Descent.step_at(self, minute: Minute) -> Step { @steps[minute - setting_off - 1] }
 
 // Returns whether the group is waiting on the radio, and the base has nothing on its way to it.
 pub fn Descent.needs_answer(self) -> Bool {
@@ -63,7 +69,11 @@ pub fn Day.send(edit self, lane: Lane, message: Message) {
 
 pub fn Day.advance(edit self) {
   @now += 1
-  for edit descent in @descents { descent.trip.advance(descent.canyon, descent.river, @now) }
+  for edit descent in @descents {
+    before = descent.trip
+    descent.trip.advance(descent.canyon, descent.river, @now)
+    descent.steps.push(Step { before, after: descent.trip })
+  }
 }
 
 pub fn Day.is_over(self) -> Bool { @descents.all(descent => descent.trip.stage != :descending) }

@@ -19,10 +19,10 @@ test "a day's points are those of its three trips" {
 test "a trip that has ended isn't counted again, and can't be changed" {
   var day = day_with(morning_flood)
   day.finish()
-  ended = day.descents
+  ended = day.descents.map(descent => descent.trip)
   day.send(each(0..3), :leave)
   day.advance()
-  expect day.descents == ended and day.points() == -200 + 100 + 100
+  expect day.descents.map(descent => descent.trip) == ended and day.points() == -200 + 100 + 100
 }
 
 test "the weather's record outlasts the slowest trip" {

@@ -31,5 +31,5 @@ pub fn day_with(bursts: [Burst]) -> Day {
   Day.new(Weather { wind: :north, rivers }, [:students, :club, :family])
 }
 
-// This catches Maya's group in Fern Gorge at 09:20, unless it takes the first exit or the second.
+// This catches Maya's group in Fern Gorge at 09:19, unless it takes the first exit or the second.
 pub const morning_flood = [Burst { slope: 2, from: 104, until: 130, rain: 60 }]

@@ -53,7 +53,7 @@ test "the clock slows while a group waits for an answer" {
   var player = Player.new()
   player.press("f")
   while not player.screen().contains("ON THE RADIO") { player.wait(100ms) }
-  expect player.app.minute_length() == 900ms
+  expect player.app.minute_length() == 900ms and player.screen().contains("The water's")
   player.press("c")
   expect player.app.minute_length() == 100ms
 }

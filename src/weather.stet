@@ -76,7 +76,7 @@ pub fn generate(edit rng: Rng, outlook: Outlook) -> Weather {
       Catchment {
         stream: canyons[canyon].streams[index],
         samples: slope.soak(at_dawn, rainfall(edit rng, storms, wind, position)),
-        gauge_fails_at: if failing.has(position) { setting_off + rng.below(90) } else { none },
+        gauge_fails_at: if failing.has(position) { setting_off + rng.between(1, 90) } else { none },
       }
     }),
   })

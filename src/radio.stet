@@ -1,0 +1,77 @@
+// The base's log, which is worked out from what has happened so far today.
+import ./day { Day, Descent, Step }
+import ./gauges
+import ./slope { Minute }
+import ./weather { setting_off }
+
+pub type Tone = routine | good | bad
+pub data Entry { minute: Minute, text: Text, tone: Tone = :routine }
+
+const skies = [
+  "Not a cloud down here",
+  "Sun's right in the gorge",
+  "Blue sky above us",
+  "It's hot, and they want to swim",
+  "Lovely day down here",
+]
+
+table water(flow: Int) -> Str {
+  0..=4  => "The water's clear."
+  5..=19 => "The water's up a little."
+  else   => "The water's brown, and loud."
+}
+
+// Returns what's worth logging about the step that ended at `minute`.
+fn news(descent: Descent, step: Step, minute: Minute) -> Entry? {
+  if step.before.stage != :descending { return none }
+
+  guide = descent.group.guide
+  canyon = descent.canyon
+  (text, tone) = match step.after.stage {
+    :completed => ("{guide}'s group is out of {canyon.name}, grinning.", Tone.good)
+    :climbed_out => ("{guide}'s group has climbed out of {canyon.name}.", Tone.good)
+    :stranded => ("Flood in {canyon.name}! {guide}'s group is stuck on a ledge.", Tone.bad)
+    :descending => ("{guide}: {try guide_says(descent, step, minute)}", Tone.routine)
+  }
+
+  Entry { minute, text, tone }
+}
+
+fn guide_says(descent: Descent, step: Step, minute: Minute) -> Text? {
+  Step { before, after } = step
+  has_moved = after.cell != before.cell
+  if has_moved and after.is_in_contact(descent.canyon) {
+    sky = skies[minute.floor_mod(skies.size)]
+    return "{sky}. {water(descent.river.flow(after.cell, minute))}"
+  }
+
+  if not before.is_in_contact(descent.canyon) { return none }
+  if before.outbox is not none {
+    return if after.orders == :leave {
+      "Copy, we'll take the next exit."
+    } else {
+      "Copy, pressing on."
+    }
+  }
+
+  if has_moved and not before.has_heard { "We can't wait any longer. Going on." } else { none }
+}
+
+// Returns the entries in order of time.
+pub fn log(day: Day) -> List<Entry> {
+  var entries = List<Entry>()
+  for minute in setting_off + 1..=day.now {
+    for descent in day.descents {
+      for catchment in descent.river.catchments {
+        if catchment.gauge_fails_at != minute { continue }
+        text = "{catchment.stream.name}'s gauge is dead. Its hut will call every {gauges.hut_interval} min."
+        entries.push(Entry { minute, text, tone: :bad })
+      }
+
+      step = descent.step_at(minute)
+      if news(descent, step, minute) is some(entry) { entries.push(entry) }
+    }
+  }
+
+  entries
+}

@@ -1,0 +1,45 @@
+import arrays
+import ./fixtures { day_with, morning_flood }
+import ./weather { Weather }
+
+fn about_maya(take day: Day) -> List<Text> {
+  while not day.is_over() { day.advance() }
+  log(day).filter(entry => entry.text.contains("Maya")).map(entry => "{entry.minute} {entry.text}")
+}
+
+test "the log follows a group that's called out" {
+  var day = day_with([])
+  day.send(0, :leave)
+  expect about_maya(day) == [
+    "68 Maya: It's hot, and they want to swim. The water's clear.",
+    "69 Maya: Copy, we'll take the next exit.",
+    "80 Maya's group has climbed out of Fern Gorge.",
+  ]
+}
+
+test "the log follows a group that hears nothing, under a clear sky, until the flood" {
+  expect about_maya(day_with(morning_flood)) == [
+    "68 Maya: It's hot, and they want to swim. The water's clear.",
+    "80 Maya: We can't wait any longer. Going on.",
+    "112 Maya: Blue sky above us. The water's clear.",
+    "124 Maya: We can't wait any longer. Going on.",
+    "139 Flood in Fern Gorge! Maya's group is stuck on a ledge.",
+  ]
+}
+
+test "a message that's heard in the last minute is still acknowledged" {
+  var day = day_with([])
+  while day.now < 79 { day.advance() }
+  day.send(0, each(:go_on, :leave))
+  expect about_maya(day)[1].starts_with("80 Maya: Copy")
+}
+
+test "a gauge's failure is logged when it happens" {
+  var rivers = arrays.map(day_with([]).descents, descent => descent.river)
+  rivers[0].catchments[0].gauge_fails_at = 61
+  var day = Day.new(Weather { wind: :north, rivers }, [:students, :club, :family])
+  expect log(day).is_empty()
+  day.advance()
+  expect log(day).map(entry => entry.text)
+    == ["Mossback's gauge is dead. Its hut will call every 10 min."]
+}
