@@ -3,6 +3,7 @@ import extra/tui { Frame, Style }
 import ./app { App }
 import ./day { Day, clock_time }
 import ./gauges { Severity }
+import ./hindsight
 import ./lane
 import ./page { faint, put_keys, strong, width }
 import ./radio { Tone }
@@ -20,12 +21,13 @@ pub fn draw(app: App) -> Frame {
     frame.put_frame(0, lanes_top + index * lane.height, drawn)
   }
 
-  draw_log(edit frame, app.week.today)
   if app.screen == :evening {
+    draw_verdicts(edit frame, app.week.today)
     put_keys(edit frame, [("enter", "end the day"), ("q", "quit")])
     return frame
   }
 
+  draw_log(edit frame, app.week.today)
   put_keys(edit frame, [
     ("1-3", "group"),
     ("c", "continue"),
@@ -75,4 +77,17 @@ fn draw_log(edit frame: Frame, day: Day) {
     frame.put(1, log_top + index, "{clock_time(entry.minute)} ", faint)
     frame.append(entry.text, Style { color: tone_color(entry.tone), dim: is_stale })
   }
+}
+
+fn draw_verdicts(edit frame: Frame, day: Day) {
+  for index, descent in day.descents {
+    verdict = hindsight.verdict(descent) else panic("every trip has ended by the evening")
+    points = descent.trip.points()
+    frame.put(1, log_top + index, descent.group.guide, strong)
+    frame.append("{points}  ".pad_start(7), Style { color: if points < 0 { :red } else { :green } })
+    frame.append(verdict, Style {})
+  }
+
+  total = "Today {day.points()} of a possible {hindsight.best_possible(day)}"
+  frame.put(width - 1 - total.size, page.height - 1, total, strong)
 }

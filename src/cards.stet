@@ -1,5 +1,6 @@
 // The screens between days.
 import extra/tui { Frame, Style }
+import ./hindsight
 import ./page { faint, put_centered, put_keys, strong }
 import ./trip { Stage }
 import ./week { Week, Weekday }
@@ -29,10 +30,22 @@ table outcome(stage: Stage) -> (Str, Style) {
   :stranded    => ("STRANDED", Style { color: :red, bold: true })
 }
 
+fn reputation(score: Int, best: Int) -> Str {
+  if score < 0 { return "The rescue helicopter knows your groups by name." }
+  if 100 * score >= 90 * best {
+    return "The guides say that you can smell rain through rock."
+  }
+
+  if 100 * score >= 65 * best { return "The guides trust your voice on the radio." }
+  if 100 * score >= 35 * best { return "The company stays in business, just." }
+  "The guests have been asking for their money back."
+}
+
 pub fn results(week: Week) -> Frame {
   var frame = page.blank()
   for lane, canyon in island.canyons { frame.put(25 + 13 * lane, text_top, canyon.name, faint) }
-  for index, day in week.past + [week.today] {
+  days = week.past + [week.today]
+  for index, day in days {
     row = text_top + 1 + index
     frame.put(13, row, Weekday.all[index].title, Style {})
     for lane, descent in day.descents {
@@ -43,7 +56,9 @@ pub fn results(week: Week) -> Frame {
     frame.put(62, row, "{day.points()}".pad_start(5), Style {})
   }
 
-  put_centered(edit frame, text_top + 7, "The week's score is {week.score()}.", strong)
+  best = days.sum(day => hindsight.best_possible(day))
+  put_centered(edit frame, text_top + 7, "You scored {week.score()} of a possible {best}.", strong)
+  put_centered(edit frame, text_top + 8, reputation(week.score(), best), Style { color: :yellow })
   put_keys(edit frame, [("enter", "play another week"), ("q", "quit")])
   seed = "--seed {week.seed}"
   frame.put(page.width - 1 - seed.size, page.height - 1, seed, faint)

@@ -14,7 +14,7 @@ pub data River { catchments: [Catchment; 3] }
 pub fn Catchment.sample(self, minute: Minute) -> Sample? { @samples.get(minute) }
 
 // Returns this catchment's share of the water that's passing a cell.
-fn Catchment.flow(self, cell: Cell, now: Minute) -> Rain {
+pub fn Catchment.flow(self, cell: Cell, now: Minute) -> Rain {
   if not @stream.feeds(cell) { return 0 }
   @sample(now - @stream.travel_time(cell))?.runoff() else 0
 }

@@ -87,7 +87,7 @@ test "a week runs from Monday morning to the results, and then another can begin
     expect player.screen().contains("{weekday.title} 08:00")
     player.press("1l2l3l\r")
     player.finish_day()
-    expect player.screen().contains("end the day")
+    expect player.screen().contains("Today 22 of a possible")
     player.press("\r")
     if weekday != :friday {
       expect player.screen().contains("Day {Int(weekday) + 2} of 5")
@@ -96,7 +96,8 @@ test "a week runs from Monday morning to the results, and then another can begin
   }
 
   expect player.screen().count("called out") == 15
-  expect player.screen().contains("score is {5 * (5 + 8 + 9)}")
+  expect player.screen().contains("You scored {5 * (5 + 8 + 9)} of a possible")
+  expect player.screen().contains("their money back")
   player.press("\r")
   expect player.screen().contains("Day 1 of 5    Score 0") and player.app.week.seed == 2
 }
