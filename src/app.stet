@@ -1,6 +1,8 @@
 // The state of the interface, and what the player can do to it.
 import ./day { Lane }
+import ./slope { Minute }
 import ./trip { Message }
+import ./weather { setting_off }
 import ./week { Week }
 
 pub type Screen = morning | watching | evening | results
@@ -11,6 +13,8 @@ pub type App {
   pub readonly selected: Lane = 0,
   pub readonly is_paused: Bool = false,
   pub readonly is_fast: Bool = false,
+  // The minute that the evening's replay is showing.
+  pub readonly replayed: Minute = 0,
 }
 
 pub fn App.new(seed: Int) -> App { App { week: Week.new(seed) } }
@@ -43,5 +47,13 @@ pub fn App.minute_length(self) -> Duration {
 
 pub fn App.tick(edit self) {
   @week.advance()
-  if @week.today.is_over() { @screen = :evening }
+  if @week.today.is_over() {
+    @screen = :evening
+    @replayed = @week.today.now
+  }
+}
+
+// Winds the replay back or forward, stopping at the ends of the day.
+pub fn App.wind_replay(edit self, minutes: Int) {
+  @replayed = (@replayed + minutes).clamp(setting_off + 1, @week.today.now)
 }

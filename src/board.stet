@@ -7,27 +7,31 @@ import ./hindsight
 import ./lane
 import ./page { faint, put_keys, strong, width }
 import ./radio { Tone }
+import ./slope { Minute }
+import ./week { Week }
 
 const lanes_top = 2
 const log_top = lanes_top + 3 * lane.height
 const log_rows = 3
 
-pub fn draw(app: App) -> Frame {
+pub fn watching(app: App) -> Frame {
+  day = app.week.today
   var frame = page.blank()
-  draw_heading(edit frame, app)
-  draw_legend(edit frame)
-  for index, descent in app.week.today.descents {
-    drawn = lane.draw(descent, index + 1, app.week.today.now, index == app.selected)
+  draw_heading(edit frame, app.week, day.now)
+  if app.is_paused {
+    frame.append(" PAUSED ", Style { color: :yellow, bold: true, reverse: true })
+  } else {
+    frame.append(if app.is_fast { "»»" } else { "»" }, faint)
+  }
+
+  for index, descent in day.descents {
+    // The river itself is hidden for as long as there's a decision to make about it.
+    shows_water = descent.trip.stage != :descending
+    drawn = lane.draw(descent, index + 1, day.now, index == app.selected, shows_water)
     frame.put_frame(0, lanes_top + index * lane.height, drawn)
   }
 
-  if app.screen == :evening {
-    draw_verdicts(edit frame, app.week.today)
-    put_keys(edit frame, [("enter", "end the day"), ("q", "quit")])
-    return frame
-  }
-
-  draw_log(edit frame, app.week.today)
+  draw_log(edit frame, day)
   put_keys(edit frame, [
     ("1-3", "group"),
     ("c", "continue"),
@@ -39,17 +43,28 @@ pub fn draw(app: App) -> Frame {
   frame
 }
 
-fn draw_heading(edit frame: Frame, app: App) {
-  frame.put(1, 0, "{app.week.weekday.title} {clock_time(app.week.today.now)}  ", strong)
-  if app.is_paused {
-    frame.append(" PAUSED ", Style { color: :yellow, bold: true, reverse: true })
-  } else {
-    frame.append(if app.is_fast { "»»" } else { "»" }, faint)
+pub fn evening(app: App) -> Frame {
+  var frame = page.blank()
+  draw_heading(edit frame, app.week, app.replayed)
+  label = if app.replayed == app.week.today.now { " DAY OVER " } else { " REPLAY " }
+  frame.append(label, Style { color: :cyan, bold: true, reverse: true })
+  for index, descent in app.week.today.as_of(app.replayed).descents {
+    drawn = lane.draw(descent, index + 1, app.replayed, is_selected: false, shows_water: true)
+    frame.put_frame(0, lanes_top + index * lane.height, drawn)
   }
 
-  frame.put(33, 0, "Storms drift {app.week.today.wind.arrow}", Style {})
-  score = "Score {app.week.score()}"
+  draw_verdicts(edit frame, app.week.today)
+  put_keys(edit frame, [("enter", "go on"), ("← →", "replay the water"), ("q", "quit")])
+  frame
+}
+
+// Draws the time last, so that the caller can append to it.
+fn draw_heading(edit frame: Frame, week: Week, now: Minute) {
+  draw_legend(edit frame)
+  frame.put(33, 0, "Storms drift {week.today.wind.arrow}", Style {})
+  score = "Score {week.score()}"
   frame.put(width - 1 - score.size, 0, score, strong)
+  frame.put(1, 0, "{week.weekday.title} {clock_time(now)}  ", strong)
 }
 
 fn draw_legend(edit frame: Frame) {

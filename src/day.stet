@@ -76,6 +76,19 @@ pub fn Day.advance(edit self) {
   }
 }
 
+// Returns the day as it stood at a minute that has been played.
+pub fn Day.as_of(self, minute: Minute) -> Day {
+  require setting_off < minute <= @now
+
+  descents = arrays.map(@descents, descent => Descent {
+    ..descent,
+    trip: descent.step_at(minute).after,
+    steps: copy descent.steps[..minute - setting_off],
+  })
+
+  Day { wind: @wind, now: minute, descents }
+}
+
 pub fn Day.is_over(self) -> Bool { @descents.all(descent => descent.trip.stage != :descending) }
 
 pub fn Day.points(self) -> Int { @descents.sum(descent => descent.trip.points()) }

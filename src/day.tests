@@ -35,3 +35,12 @@ test "the weather's record outlasts the slowest trip" {
   day.finish()
   expect day.now < weather.day_length and day.points() == 300
 }
+
+test "a day can be wound back to just how it stood" {
+  var day = day_with(morning_flood)
+  day.send(1, :leave)
+  for _ in 0..each(1, 30, 100) { day.advance() }
+  earlier = day
+  day.finish()
+  expect day.as_of(earlier.now) == earlier
+}

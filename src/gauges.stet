@@ -11,10 +11,12 @@ pub const hut_interval = 10
 // The water that a minute's rain sends down. Two streams that are `heavy` make a flood together.
 pub type Severity = light | heavy | flooding
 
-pub fn severity(sample: Sample) -> Severity {
-  if sample.runoff() >= river.flood_level { return :flooding }
-  if sample.runoff() >= river.flood_level / 2 { :heavy } else { :light }
+pub fn severity_of(flow: Int) -> Severity {
+  if flow >= river.flood_level { return :flooding }
+  if flow >= river.flood_level / 2 { :heavy } else { :light }
 }
+
+pub fn severity(sample: Sample) -> Severity { severity_of(sample.runoff()) }
 
 pub fn has_failed(catchment: Catchment, now: Minute) -> Bool {
   catchment.gauge_fails_at is some(failure) and failure <= now

@@ -30,7 +30,13 @@ pub table severity_color(severity: Severity) -> Color {
 
 fn rain_style(sample: Sample) -> Style { Style { color: severity_color(gauges.severity(sample)) } }
 
-pub fn draw(descent: Descent, number: Int, now: Minute, is_selected: Bool) -> Frame {
+pub fn draw(
+  descent: Descent,
+  number: Int,
+  now: Minute,
+  is_selected: Bool,
+  shows_water: Bool = false,
+) -> Frame {
   var frame = Frame.new((width, height))
   draw_title(edit frame, descent, number, is_selected)
   draw_canyon(edit frame, descent.canyon)
@@ -43,6 +49,7 @@ pub fn draw(descent: Descent, number: Int, now: Minute, is_selected: Bool) -> Fr
     draw_rain(edit frame, catchment, 1 + index, now)
   }
 
+  if shows_water { draw_water(edit frame, descent, now) }
   draw_group(edit frame, descent.trip)
   (status, status_style) = status_line(descent)
   frame.put(1, canyon_row, status, status_style)
@@ -119,6 +126,17 @@ fn draw_rain(edit frame: Frame, catchment: Catchment, row: Int, now: Minute) {
       }
       else => {}
     }
+  }
+}
+
+fn draw_water(edit frame: Frame, descent: Descent, now: Minute) {
+  for cell in 0..canyon_length {
+    is_marked = descent.canyon.contact_points.has(cell) or descent.canyon.exits.has(cell)
+    flow = descent.river.flow(cell, now)
+    if is_marked or flow == 0 { continue }
+    severity = gauges.severity_of(flow)
+    style = Style { color: severity_color(severity), reverse: severity == :flooding }
+    frame.put(canyon_left + cell, canyon_row, if severity == :light { "~" } else { "≈" }, style)
   }
 }
 

@@ -1,5 +1,6 @@
 import ./day { Day }
 import ./fixtures { Burst, day_with, morning_flood }
+import ./week
 
 fn Day.run_until(edit self, minute: Minute) {
   while @now < minute { @advance() }
@@ -65,4 +66,28 @@ test "a lane says when a message can't arrive, and when a group is stranded" {
   expect fern_gorge(calm).contains("36 min to the finish")
   flooded.run_until(140)
   expect fern_gorge(flooded).contains("STRANDED on a ledge. -200")
+}
+
+test "the water in the canyon is drawn only when it's asked for" {
+  var day = day_with(morning_flood)
+  day.run_until(131)
+  expect not fern_gorge(day).contains("≈")
+  expect row_of(draw(day.descents[0], 1, day.now, true, shows_water: true), 4)
+    .contains(" ≈≈R≈≈E≈≈═╧═R═@E═")
+}
+
+test "a lane gives away nothing about rain that's yet to fall" (seed: Int, minutes: u8) {
+  set_time_limit(120s)
+  var day = copy week.Week.new(seed).today
+  day.run_until(day.now + minutes / 2)
+  for descent in day.descents {
+    var changed = copy descent
+    for edit catchment in changed.river.catchments {
+      for edit sample in catchment.samples[day.now + 1..] {
+        sample = Sample { rain: 99, wetness: 100 }
+      }
+    }
+
+    expect draw(changed, 1, day.now, true).runs() == draw(descent, 1, day.now, true).runs()
+  }
 }

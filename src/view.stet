@@ -36,13 +36,15 @@ fn center(picture: Frame) {
 fn draw(app: App) -> Frame {
   match app.screen {
     :morning => cards.morning(app.week)
-    :watching | :evening => board.draw(app)
+    :watching => board.watching(app)
+    :evening => board.evening(app)
     :results => cards.results(app.week)
   }
 }
 
 fn handle_keys(edit app: App) {
   if app.screen == :watching { return watch(edit app) }
+  if app.screen == :evening { replay(edit app) }
   if ui.is_pressed(:enter) { app.proceed() }
 }
 
@@ -57,4 +59,9 @@ fn watch(edit app: App) {
   if is_letter('f') { app.toggle_fast() }
   if ui.is_pressed(:char(' ')) { app.toggle_pause() }
   if not app.is_paused and ui.every("minute", app.minute_length()) { app.tick() }
+}
+
+fn replay(edit app: App) {
+  if ui.is_pressed(:left) { app.wind_replay(-2) }
+  if ui.is_pressed(:right) { app.wind_replay(2) }
 }

@@ -1,6 +1,8 @@
 import ./week
 
 const up = "\x1b[A"
+const left = "\x1b[D"
+const right = "\x1b[C"
 const down = "\x1b[B"
 
 // A player at the game, with no terminal.
@@ -100,4 +102,16 @@ test "a week runs from Monday morning to the results, and then another can begin
   expect player.screen().contains("their money back")
   player.press("\r")
   expect player.screen().contains("Day 1 of 5    Score 0") and player.app.week.seed == 2
+}
+
+test "the evening's replay winds through the day, and changes nothing" {
+  var player = Player.new()
+  player.finish_day()
+  played = player.app.week
+  player.press(right)
+  expect player.screen().contains("DAY OVER")
+  player.press(left.repeat(120))
+  expect player.screen().contains("08:01   REPLAY")
+  player.press("{right}lc")
+  expect player.screen().contains("08:03") and player.app.week == played
 }
