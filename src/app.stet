@@ -5,11 +5,13 @@ import ./trip { Message }
 import ./weather { setting_off }
 import ./week { Week }
 
-pub type Screen = morning | watching | evening | results
+pub type Screen = title | morning | watching | evening | results
 
 pub type App {
   pub readonly week: Week,
-  pub readonly screen: Screen = :morning,
+  pub readonly screen: Screen = :title,
+  // The guide covers the screen, and stops the clock.
+  pub readonly is_reading_guide: Bool = false,
   pub readonly selected: Lane = 0,
   pub readonly is_paused: Bool = false,
   pub readonly is_fast: Bool = false,
@@ -22,10 +24,11 @@ pub fn App.new(seed: Int) -> App { App { week: Week.new(seed) } }
 // Goes on from a screen that's only there to be read.
 pub fn App.proceed(edit self) {
   match @screen {
+    :title => (@screen, @is_reading_guide) = (:morning, true)
     :morning => @screen = :watching
     :watching => {}
     :evening => @screen = if @week.start_next_day() { :morning } else { :results }
-    :results => self = App.new(@week.seed +% 1)
+    :results => self = App { week: Week.new(@week.seed +% 1), screen: :morning }
   }
 }
 
@@ -36,6 +39,7 @@ pub fn App.move_selection(edit self, step: Int) { @selected = (@selected + step)
 
 pub fn App.send(edit self, message: Message) { @week.send(@selected, message) }
 
+pub fn App.toggle_guide(edit self) { @is_reading_guide = not @is_reading_guide }
 pub fn App.toggle_pause(edit self) { @is_paused = not @is_paused }
 pub fn App.toggle_fast(edit self) { @is_fast = not @is_fast }
 

@@ -38,6 +38,7 @@ pub fn watching(app: App) -> Frame {
     ("l", "leave"),
     ("space", if app.is_paused { "resume" } else { "pause" }),
     ("f", if app.is_fast { "slower" } else { "faster" }),
+    ("?", "help"),
     ("q", "quit"),
   ])
   frame

@@ -2,14 +2,39 @@
 import extra/tui { Frame, Style }
 import ./hindsight
 import ./page { faint, put_centered, put_keys, strong }
+import ./scenery
 import ./trip { Stage }
 import ./week { Week, Weekday }
 import ./island
 
 const text_top = 13
 
-pub fn morning(week: Week) -> Frame {
+const premise = [
+  "Three groups are descending three canyons, in bright sunshine.",
+  "Only you can see the rain gauges on the mountain above them.",
+  "",
+  "Let them finish, or call them out before the water comes.",
+]
+
+fn backdrop(beat: Int) -> Frame {
   var frame = page.blank()
+  scenery.draw(edit frame, beat)
+  frame
+}
+
+pub fn title(beat: Int) -> Frame {
+  var frame = backdrop(beat)
+  put_centered(edit frame, text_top + 1, "R A I N   A B O V E   T H E   C A N Y O N", strong)
+  for index, line in premise {
+    put_centered(edit frame, text_top + 3 + index, line, Style {})
+  }
+
+  put_keys(edit frame, [("enter", "begin"), ("q", "quit")])
+  frame
+}
+
+pub fn morning(week: Week, beat: Int) -> Frame {
+  var frame = backdrop(beat)
   put_centered(edit frame, text_top, week.weekday.title, strong)
   progress = "Day {week.past.size + 1} of {Weekday.all.size}    Score {week.score()}"
   put_centered(edit frame, text_top + 1, progress, faint)
@@ -19,7 +44,7 @@ pub fn morning(week: Week) -> Frame {
 
   drift = "The wind is from the {week.today.wind.name}, so storms drift {week.today.wind.arrow}"
   put_centered(edit frame, text_top + 6, drift, Style { color: :cyan })
-  put_keys(edit frame, [("enter", "send the groups in"), ("q", "quit")])
+  put_keys(edit frame, [("enter", "send the groups in"), ("?", "help"), ("q", "quit")])
   frame
 }
 
@@ -41,8 +66,8 @@ fn reputation(score: Int, best: Int) -> Str {
   "The guests have been asking for their money back."
 }
 
-pub fn results(week: Week) -> Frame {
-  var frame = page.blank()
+pub fn results(week: Week, beat: Int) -> Frame {
+  var frame = backdrop(beat)
   for lane, canyon in island.canyons { frame.put(25 + 13 * lane, text_top, canyon.name, faint) }
   days = week.past + [week.today]
   for index, day in days {

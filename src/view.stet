@@ -4,7 +4,10 @@ import extra/tui { Frame }
 import ./app { App }
 import ./board
 import ./cards
+import ./guide
 import ./page
+
+const beat_length = 200ms
 
 // This runs again after every key or timer, so it changes the state only inside a handler.
 pub fn show(edit app: App) {
@@ -33,16 +36,30 @@ fn center(picture: Frame) {
   })
 }
 
+// Returns a count for the scenery to move by, and has the view run again when it changes.
+fn beat() -> Int {
+  _ = ui.every("scenery", beat_length)
+  ui.elapsed().ms() / beat_length.ms()
+}
+
 fn draw(app: App) -> Frame {
+  if app.is_reading_guide { return guide.draw() }
   match app.screen {
-    :morning => cards.morning(app.week)
+    :title => cards.title(beat())
+    :morning => cards.morning(app.week, beat())
     :watching => board.watching(app)
     :evening => board.evening(app)
-    :results => cards.results(app.week)
+    :results => cards.results(app.week, beat())
   }
 }
 
 fn handle_keys(edit app: App) {
+  if app.screen != :title and ui.is_pressed(:char('?')) { app.toggle_guide() }
+  if app.is_reading_guide {
+    if ui.is_pressed(:enter) or ui.is_pressed(:escape) { app.toggle_guide() }
+    return
+  }
+
   if app.screen == :watching { return watch(edit app) }
   if app.screen == :evening { replay(edit app) }
   if ui.is_pressed(:enter) { app.proceed() }

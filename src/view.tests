@@ -11,7 +11,7 @@ type Player { app: App, session: ui.Session }
 // Starts as Monday's groups set off.
 fn Player.new() -> Player {
   var player = Player { app: App.new(1), session: ui.Session.new((80, 24)) }
-  player.press("\r")
+  player.press("\r\r\r")
   player
 }
 
@@ -114,4 +114,41 @@ test "the evening's replay winds through the day, and changes nothing" {
   expect player.screen().contains("08:01   REPLAY")
   player.press("{right}lc")
   expect player.screen().contains("08:03") and player.app.week == played
+}
+
+test "the title leads to the guide, and then to Monday's forecast" {
+  var player = Player { app: App.new(1), session: ui.Session.new((80, 24)) }
+  title = player.screen()
+  player.wait(200ms)
+  expect title.contains("R A I N") and player.screen() != title
+  player.press("\r")
+  expect player.screen().contains("Radio contact")
+  player.press("\r")
+  expect player.screen().contains("A dry week")
+}
+
+test "while the guide is open, the clock stops and no message is sent" {
+  var player = Player.new()
+  untouched = player.app.week
+  player.press("?l")
+  player.wait(2s)
+  expect player.screen().contains("Radio contact") and player.app.week == untouched
+  player.press(each("?", "\r", "\x1b"))
+  player.wait(400ms)
+  expect player.screen().contains("08:01")
+}
+
+test "no keys break the game" (choices: List<u8>) {
+  set_time_limit(120s)
+  var player = Player.new()
+  for choice in choices {
+    events = player.session.active_events()
+    player.session.send_event(events[choice % events.size])
+    for _ in 0..choice / 16 {
+      player.session.advance(1s)
+      _ = player.screen()
+    }
+
+    expect (player.app.screen is :evening | :results) == player.app.week.today.is_over()
+  }
 }

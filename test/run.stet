@@ -26,6 +26,8 @@ fn main() {
   :started(child) = exec.start(program, options) else panic("it didn't start")
   terminal = Exec.stream(child, :input) else panic("it has no terminal")
   var screen = tui.Pane.new(80, 24, 0)
+  wait_for(terminal, edit screen, "R A I N")
+  terminal.add("\r\r".bytes)
   wait_for(terminal, edit screen, "Monday")
   terminal.add("\r".bytes)
   wait_for(terminal, edit screen, "Fern Gorge")
