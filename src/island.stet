@@ -57,6 +57,6 @@ pub const canyons: [Canyon; 3] = [
       Stream { name: "The Saddle", length: 20, joins_at: 0 },
     ],
     contact_points: [7, 16, 21, 28],
-    exits: [9, 23, 31],
+    exits: [9, 23, 30],
   },
 ]

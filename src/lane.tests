@@ -91,3 +91,9 @@ test "a lane gives away nothing about rain that's yet to fall" (seed: Int, minut
     expect draw(changed, 1, day.now, true).runs() == draw(descent, 1, day.now, true).runs()
   }
 }
+
+test "the points below the exits don't run together" {
+  descent = day_with([]).descents[each(0..3)]
+  labels = row_of(draw(descent, 1, 60, true), 5)
+  expect labels.words().count() == descent.canyon.exits.size + 1
+}
