@@ -12,6 +12,7 @@ pub type App {
   pub readonly screen: Screen = :title,
   // The guide covers the screen, and stops the clock.
   pub readonly is_reading_guide: Bool = false,
+  pub readonly is_asked_to_quit: Bool = false,
   pub readonly selected: Lane = 0,
   pub readonly is_paused: Bool = false,
   pub readonly is_fast: Bool = false,
@@ -40,6 +41,7 @@ pub fn App.move_selection(edit self, step: Int) { @selected = (@selected + step)
 pub fn App.send(edit self, message: Message) { @week.send(@selected, message) }
 
 pub fn App.toggle_guide(edit self) { @is_reading_guide = not @is_reading_guide }
+pub fn App.toggle_quit_question(edit self) { @is_asked_to_quit = not @is_asked_to_quit }
 pub fn App.toggle_pause(edit self) { @is_paused = not @is_paused }
 pub fn App.toggle_fast(edit self) { @is_fast = not @is_fast }
 

@@ -66,6 +66,14 @@ fn handle_keys(edit app: App) {
 }
 
 fn watch(edit app: App) {
+  if app.is_asked_to_quit {
+    if is_letter('y') { ui.quit() }
+    if is_letter('n') or is_letter('q') or ui.is_pressed(:escape) { app.toggle_quit_question() }
+    return
+  }
+
+  // Q is next to the keys that choose a group, so here it asks first.
+  if is_letter('q') { app.toggle_quit_question() }
   if ui.is_pressed(:char('1')) { app.select(0) }
   if ui.is_pressed(:char('2')) { app.select(1) }
   if ui.is_pressed(:char('3')) { app.select(2) }

@@ -69,10 +69,10 @@ test "on a terminal that's too small, the game says so and waits" {
   expect player.screen().contains("08:00")
 }
 
-test "a screen of any size can be drawn, and q quits" (columns: u8, rows: u8) {
+test "a screen of any size can be drawn, and quit" (columns: u8, rows: u8) {
   var player = Player.new()
   player.session.resize((Int(columns), Int(rows)))
-  player.press("q")
+  player.press("qy")
   expect player.session.has_quit()
 }
 
@@ -151,4 +151,14 @@ test "no keys break the game" (choices: List<u8>) {
 
     expect (player.app.screen is :evening | :results) == player.app.week.today.is_over()
   }
+}
+
+test "while groups are in the canyons, q stops the clock and asks first" {
+  var player = Player.new()
+  player.press("q")
+  player.wait(2s)
+  expect player.screen().contains("give up this week?") and player.screen().contains("08:00")
+  player.press(each("n", "q", "\x1b"))
+  player.wait(400ms)
+  expect player.screen().contains("08:01") and not player.session.has_quit()
 }
