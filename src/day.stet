@@ -67,7 +67,22 @@ pub fn Day.send(edit self, lane: Lane, message: Message) {
   @descents[lane].trip.send(message)
 }
 
+spec fn trip_after(descent: Descent, minute: Minute) -> Trip {
+  var trip = descent.trip
+  trip.advance(descent.canyon, descent.river, minute)
+  trip
+}
+
 pub fn Day.advance(edit self) {
+  // Each trip moves on by one minute, in its own canyon, and the weather isn't touched.
+  claim @now == old @now + 1
+  claim every lane in 0..3 {
+    before = (old @descents)[lane]
+    @descents[lane].trip == trip_after(before, @now)
+      and @descents[lane].canyon == before.canyon
+      and @descents[lane].river == before.river
+  }
+
   @now += 1
   for edit descent in @descents {
     before = descent.trip

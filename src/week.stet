@@ -56,7 +56,7 @@ table floods(weekday: Weekday) -> (Int, Int) {
 }
 
 fn deal(seed: Int, weekday: Weekday) -> Day {
-  claim dealer.is_fair(result)
+  claim dealer.is_fair(result) and result.points() == 0
 
   var rng = random.stream(seed, Int(weekday))
   (fewest, most) = floods(weekday)
@@ -91,6 +91,7 @@ pub fn Week.start_next_day(edit self) -> Bool {
 
   // A day that's over is kept just as it ended, and only once.
   claim if result { @past == old @past + [old @today] }
+  claim @score() == (old self).score()
 
   if not @today.is_over() { return false }
   next = Weekday.all.get(Int(@weekday) + 1) else return false
