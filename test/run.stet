@@ -31,9 +31,13 @@ fn main() {
   wait_for(terminal, edit screen, "Monday")
   terminal.add("\r".bytes)
   wait_for(terminal, edit screen, "Fern Gorge")
-  terminal.add("l".bytes)
-  wait_for(terminal, edit screen, "LEAVE heard")
-  terminal.add("qy".bytes)
+
+  // Whatever the weather, groups that are called out at once reach their first exits.
+  terminal.add("f1l2l3l".bytes)
+  wait_for(terminal, edit screen, "Today 22 of a possible")
+  terminal.add("\r".bytes)
+  wait_for(terminal, edit screen, "Day 2 of 5    Score 22")
+  terminal.add("q".bytes)
 
   // Read to the end, since it can't end while the terminal's buffer is full.
   while tasks.limit_waits(10s, () => terminal.next()) is not none {}
