@@ -14,3 +14,21 @@
 5. A group climbs out only if I told it to, and then at the first exit. Only a flood strands it.
 6. A completed trip earns points, a stranded group loses them, and each trip counts once.
 7. I'm never dealt a day on which careful watching couldn't get everyone out.
+
+## Other rules
+- A message waits at the base until its group is at a contact point. A later one replaces it.
+- A group waits up to 8 extra minutes at a contact point, and then goes on by itself. Hearing either
+  message ends that wait. CONTINUE takes back a LEAVE if the group hears it before the exit.
+- A flood is 40 mm/h of runoff, summed over the streams that have joined. Runoff is the rain times
+  the ground's wetness.
+- Each slope has an automatic gauge, which may fail for the rest of the day, and one at a hut, which
+  never fails but reports only every 10 minutes.
+- The base always knows where its groups are. It sees a canyon's real water only once that trip has
+  ended.
+- A day ends when all three trips have. A stranded group is back at work the next morning, and the
+  ground's wetness at dawn comes from the forecast, not from the day before.
+- If the base said nothing, one group would be stranded on Monday, up to two on Tuesday and
+  Thursday, one or two on Wednesday, and one to three on Friday.
+- The clock slows while a group waits for an answer. It stops for the guide, for the question
+  before quitting, and while the terminal is too small.
+- "Play another week" uses the next seed. Nothing is saved.
