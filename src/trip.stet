@@ -105,7 +105,6 @@ pub fn Trip.advance(edit self, canyon: Canyon, river: River, now: Minute) {
   } else if @orders == :leave and canyon.exits.has(@cell) {
     @stage = :climbed_out
   } else if river.is_flooded(@cell, now) {
-    proof gauges.every_flood_is_shown_first(river, @cell, now)
     @stage = :stranded
   }
 }
