@@ -138,7 +138,10 @@ test "while the guide is open, the clock stops and no message is sent" {
   expect player.screen().contains("08:01")
 }
 
-test "no keys break the game" (choices: List<u8>) {
+// Each choice is a key and up to 15 minutes of play, so this many can span several days.
+type Choices = List<u8> where it.size <= 120
+
+test "no keys break the game" (choices: Choices) {
   set_time_limit(120s)
   var player = Player.new()
   for choice in choices {
