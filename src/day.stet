@@ -1,5 +1,4 @@
 // A day's three descents, which share one clock.
-import arrays
 import ./island { Canyon, canyons }
 import ./river { River }
 import ./slope { Minute }
@@ -19,6 +18,10 @@ pub type Lane = Int where 0 <= it < 3
 pub data Step { before: Trip, after: Trip }
 
 pub data Descent { canyon: Canyon, river: River, group: Group, trip: Trip, steps: List<Step> = [] }
+
+fn Descent.new(canyon: Canyon, river: River, group: Group) -> Descent {
+  Descent { canyon, river, group, trip: Trip.new(group.pace) }
+}
 
 // Returns the step that ended at this minute, which has to have been played.
 pub fn Descent.step_at(self, minute: Minute) -> Step { @steps[minute - setting_off - 1] }
@@ -46,13 +49,11 @@ pub type Day {
 }
 
 pub fn Day.new(weather: Weather, groups: [Group; 3]) -> Day {
-  descents = arrays.map([0, 1, 2], lane => Descent {
-    canyon: canyons[lane],
-    river: weather.rivers[lane],
-    group: groups[lane],
-    trip: Trip.new(groups[lane].pace),
-  })
-
+  descents = [
+    Descent.new(canyons[0], weather.rivers[0], groups[0]),
+    Descent.new(canyons[1], weather.rivers[1], groups[1]),
+    Descent.new(canyons[2], weather.rivers[2], groups[2]),
+  ]
   Day { wind: weather.wind, now: setting_off, descents }
 }
 
@@ -95,11 +96,11 @@ pub fn Day.advance(edit self) {
 pub fn Day.as_of(self, minute: Minute) -> Day {
   require setting_off < minute <= @now
 
-  descents = arrays.map(@descents, descent => Descent {
-    ..descent,
-    trip: descent.step_at(minute).after,
-    steps: copy descent.steps[..minute - setting_off],
-  })
+  var descents = @descents
+  for edit descent in descents {
+    descent.trip = descent.step_at(minute).after
+    descent.steps.truncate(minute - setting_off)
+  }
 
   Day { wind: @wind, now: minute, descents }
 }

@@ -1,4 +1,4 @@
-import ./fixtures { day_with, morning_flood }
+import ./fixtures { calm_weather, day_with, morning_flood }
 
 fn Day.finish(edit self) {
   while not @is_over() { @advance() }
@@ -26,12 +26,7 @@ test "a trip that has ended isn't counted again, and can't be changed" {
 }
 
 test "the weather's record outlasts the slowest trip" {
-  calm = Weather {
-    wind: :north,
-    rivers: arrays.map(day_with([]).descents, descent => descent.river),
-  }
-
-  var day = Day.new(calm, [:family, :family, :family])
+  var day = Day.new(calm_weather(), [:family, :family, :family])
   day.finish()
   expect day.now < weather.day_length and day.points() == 300
 }

@@ -1,6 +1,4 @@
-import arrays
-import ./fixtures { day_with, morning_flood }
-import ./weather { Weather }
+import ./fixtures { calm_weather, day_with, morning_flood }
 
 fn about_maya(take day: Day) -> List<Text> {
   while not day.is_over() { day.advance() }
@@ -35,9 +33,9 @@ test "a message that's heard in the last minute is still acknowledged" {
 }
 
 test "a gauge's failure is logged when it happens" {
-  var rivers = arrays.map(day_with([]).descents, descent => descent.river)
-  rivers[0].catchments[0].gauge_fails_at = 61
-  var day = Day.new(Weather { wind: :north, rivers }, [:students, :club, :family])
+  var weather = calm_weather()
+  weather.rivers[0].catchments[0].gauge_fails_at = 61
+  var day = Day.new(weather, [:students, :club, :family])
   expect log(day).is_empty()
   day.advance()
   expect log(day).map(entry => entry.text)

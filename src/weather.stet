@@ -1,5 +1,4 @@
 // Makes up a day's rain, from storms that build, drift along the mountain and die away.
-import arrays
 import random { Rng }
 import ./island { canyons }
 import ./river { Catchment, River }
@@ -69,17 +68,21 @@ pub fn generate(edit rng: Rng, outlook: Outlook) -> Weather {
   storms = List.filled_by(outlook.storms, _ => random_storm(edit rng, outlook))
   failing = rng.sample(List.filled_by(slope_count, position => position), outlook.failing_gauges)
 
-  rivers = arrays.map([0, 1, 2], canyon => River {
-    catchments: arrays.map([0, 1, 2], index => {
-      position = 3 * canyon + index
-      at_dawn = rng.between(outlook.ground.0, outlook.ground.1)
-      Catchment {
-        stream: canyons[canyon].streams[index],
-        samples: slope.soak(at_dawn, rainfall(edit rng, storms, wind, position)),
-        gauge_fails_at: if failing.has(position) { setting_off + rng.between(1, 90) } else { none },
-      }
-    }),
+  slopes = List.filled_by(slope_count, position => {
+    at_dawn = rng.between(outlook.ground.0, outlook.ground.1)
+    Catchment {
+      stream: canyons[position / 3].streams[position % 3],
+      samples: slope.soak(at_dawn, rainfall(edit rng, storms, wind, position)),
+      gauge_fails_at: if failing.has(position) { setting_off + rng.between(1, 90) } else { none },
+    }
   })
 
-  Weather { wind, rivers }
+  Weather {
+    wind,
+    rivers: [river_below(slopes[..3]), river_below(slopes[3..6]), river_below(slopes[6..])],
+  }
+}
+
+fn river_below(slopes: [Catchment]) -> River {
+  River { catchments: [slopes[0], slopes[1], slopes[2]] }
 }
