@@ -40,3 +40,23 @@ pub fn day_with(bursts: [Burst]) -> Day {
 
 // This catches Maya's group in Fern Gorge at 09:19, unless it takes the first exit or the second.
 pub const morning_flood = [Burst { slope: 2, from: 104, until: 130, rain: 60 }]
+
+// A day with Maya in Seven Falls, which is the only canyon that it rains above. No exit lies
+// between its contact points at 16 and 21.
+pub fn seven_falls_with(bursts: [Burst]) -> Day {
+  var weather = calm_weather()
+  weather.rivers[2] = river_with(canyons[2], bursts)
+  Day.new(weather, [:family, :club, :students])
+}
+
+// Returns a dry day at a minute from 09:04 on, which is when Maya is sent LEAVE at cell 16.
+pub fn leaving_seven_falls(now: Minute) -> Day {
+  var day = seven_falls_with([])
+  day.send(2, :go_on)
+  while day.now < at(9, 4) { day.advance() }
+  day.send(2, :leave)
+  while day.now < now { day.advance() }
+  day
+}
+
+pub fn at(hour: Int, minute: Int) -> Minute { (hour - 7) * 60 + minute }

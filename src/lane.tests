@@ -1,5 +1,5 @@
 import ./day { Day }
-import ./fixtures { Burst, day_with, morning_flood }
+import ./fixtures { Burst, at, day_with, leaving_seven_falls, morning_flood }
 import ./week
 
 fn Day.run_until(edit self, minute: Minute) {
@@ -96,4 +96,25 @@ test "the points below the exits don't run together" {
   descent = day_with([]).descents[each(0..3)]
   labels = row_of(draw(descent, 1, 60, true), 5)
   expect labels.words().count() == descent.canyon.exits.size + 1
+}
+
+fn seven_falls(day: Day) -> Text { draw(day.descents[2], 3, day.now, true).text() }
+
+test "the countdown to an exit runs on through a contact point, and is right" {
+  var day = leaving_seven_falls(at(9, 8))
+  expect seven_falls(day).contains("Making for the exit, 24 min away")
+  day.run_until(at(9, 24))
+  expect seven_falls(day).contains("Making for the exit, 8 min away")
+  expect not day.descents[2].needs_answer()
+  day.run_until(at(9, 31))
+  expect seven_falls(day).contains("Making for the exit, 1 min away")
+  day.run_until(at(9, 32))
+  expect seven_falls(day).contains("Climbed out safely. +23")
+}
+
+test "the countdown stays on show when LEAVE is heard again" {
+  var day = leaving_seven_falls(at(9, 24))
+  day.send(2, :leave)
+  day.advance()
+  expect seven_falls(day).contains("Making for the exit, 7 min away")
 }

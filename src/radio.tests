@@ -1,4 +1,4 @@
-import ./fixtures { calm_weather, day_with, morning_flood }
+import ./fixtures { at, calm_weather, day_with, leaving_seven_falls, morning_flood }
 
 fn about_maya(take day: Day) -> List<Text> {
   while not day.is_over() { day.advance() }
@@ -40,4 +40,33 @@ test "a gauge's failure is logged when it happens" {
   day.advance()
   expect log(day).map(entry => entry.text)
     == ["Mossback's gauge is dead. Its hut will call every 10 min."]
+}
+
+test "a group that's making for an exit makes no call on the way" {
+  expect about_maya(leaving_seven_falls(at(9, 4))).last_items(2) == [
+    "{at(9, 5)} Maya: Copy, we'll take the next exit.",
+    "{at(9, 32)} Maya's group has climbed out of Seven Falls.",
+  ]
+}
+
+test "CONTINUE takes a LEAVE back while the group crosses a later contact point" {
+  (sent, heard) = each((at(9, 15), at(9, 25)), (at(9, 27), at(9, 28)))
+  var day = leaving_seven_falls(sent)
+  day.send(2, :go_on)
+  expect about_maya(day).last_items(5) == [
+    "{at(9, 5)} Maya: Copy, we'll take the next exit.",
+    "{heard} Maya: Copy, pressing on.",
+    "{at(9, 52)} Maya: Blue sky above us. The water's clear.",
+    "{at(10, 4)} Maya: We can't wait any longer. Going on.",
+    "{at(10, 32)} Maya's group is out of Seven Falls, grinning.",
+  ]
+}
+
+test "once the group has crossed that contact point, CONTINUE isn't heard" {
+  var day = leaving_seven_falls(at(9, 28))
+  day.send(2, :go_on)
+  expect about_maya(day).last_items(2) == [
+    "{at(9, 5)} Maya: Copy, we'll take the next exit.",
+    "{at(9, 32)} Maya's group has climbed out of Seven Falls.",
+  ]
 }
