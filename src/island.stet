@@ -22,6 +22,11 @@ pub data Canyon {
   exits: List<Cell>,
 }
 
+// Says that the exits are listed from the top down, and that none is at the mouth.
+pub spec fn Canyon.has_exits_in_order(self) -> Bool {
+  @exits.is_sorted() and not @exits.has(canyon_length)
+}
+
 pub fn Stream.feeds(self, cell: Cell) -> Bool { @joins_at <= cell }
 
 // Returns the minutes that water takes from this stream's slope to a cell that it feeds.
@@ -60,3 +65,5 @@ pub const canyons: [Canyon; 3] = [
     exits: [9, 23, 30],
   },
 ]
+
+claim every canyon in canyons { canyon.has_exits_in_order() }

@@ -5,7 +5,7 @@
 import extra/tui { Color, Frame, Style }
 import ./day { Descent }
 import ./gauges { Severity }
-import ./island { Canyon, Cell, canyon_length }
+import ./island { Canyon, canyon_length }
 import ./page { faint, width }
 import ./river { Catchment }
 import ./slope { Minute, Sample }
@@ -150,12 +150,6 @@ fn draw_group(edit frame: Frame, trip: Trip) {
   frame.put(canyon_left + trip.cell, canyon_row, mark, Style { color, bold: true, reverse: true })
 }
 
-// Returns the minutes until the group is at a cell ahead, if it doesn't stop on the way.
-fn minutes_to(cell: Cell, descent: Descent) -> Int {
-  trip = descent.trip
-  trip.minutes_left_in_cell(descent.canyon) + (cell - trip.cell - 1) * trip.pace
-}
-
 fn status_line(descent: Descent) -> (Text, Style) {
   trip = descent.trip
   match trip.stage {
@@ -175,13 +169,13 @@ fn status_line(descent: Descent) -> (Text, Style) {
 fn whats_next(descent: Descent) -> Text {
   canyon = descent.canyon
   trip = descent.trip
-  if trip.orders == :leave and canyon.exits.first_where(exit => exit > trip.cell) is some(exit) {
-    return "Making for the exit, {minutes_to(exit, descent)} min away"
+  if trip.minutes_to_exit(canyon) is some(minutes) {
+    return "Making for the exit, {minutes} min away"
   }
 
   match canyon.contact_points.first_where(point => point > trip.cell) {
-    some(point) => "Out of contact, next radio in {minutes_to(point, descent)} min"
-    none => "No more contact, {minutes_to(canyon_length, descent)} min to the finish"
+    some(point) => "Out of contact, next radio in {trip.minutes_to(point, canyon)} min"
+    none => "No more contact, {trip.minutes_to(canyon_length, canyon)} min to the finish"
   }
 }
 

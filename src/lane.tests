@@ -1,5 +1,5 @@
-import ./day { Day }
-import ./fixtures { Burst, at, day_with, leaving_seven_falls, morning_flood }
+import ./day { Day, Group }
+import ./fixtures { Burst, at, calm_weather, day_with, leaving_seven_falls, morning_flood }
 import ./week
 
 fn Day.run_until(edit self, minute: Minute) {
@@ -117,4 +117,33 @@ test "the countdown stays on show when LEAVE is heard again" {
   day.send(2, :leave)
   day.advance()
   expect seven_falls(day).contains("Making for the exit, 7 min away")
+}
+
+// Returns the minutes that a lane shows until its group climbs out.
+fn countdown(descent: Descent, now: Minute) -> Int? {
+  row = row_of(draw(descent, 1, now, true), canyon_row)
+  rest = try row.strip_prefix(" Making for the exit, ")
+  rest.cut(' ').0.to_int()
+}
+
+test "wherever and whenever a group is called out, it climbs out in the minutes shown" {
+  lane = each(0..3)
+  group = each(Group.all)
+  var day = Day.new(calm_weather(), [group, group, group])
+  point = each(day.descents[lane].canyon.contact_points)
+  while day.descents[lane].trip.cell < point { day.advance() }
+  day.run_until(day.now + each(0, group.pace, group.pace + 7))
+  day.send(lane, :leave)
+  day.advance()
+
+  is_repeated = each(false, true)
+  var promised = List<Minute?>()
+  while day.descents[lane].trip.stage == :descending {
+    promised.push_unique(countdown(day.descents[lane], day.now).map(minutes => day.now + minutes))
+    expect not day.descents[lane].needs_answer()
+    if is_repeated { day.send(lane, :leave) }
+    day.advance()
+  }
+
+  expect day.descents[lane].trip.stage == :climbed_out and promised == [day.now]
 }

@@ -58,6 +58,17 @@ pub fn Trip.minutes_left_in_cell(self, canyon: Canyon) -> Int {
   max(stay - @minutes_in_cell, 1)
 }
 
+// Returns the minutes until the group is at a cell ahead, if it doesn't stop on the way.
+pub fn Trip.minutes_to(self, cell: Cell, canyon: Canyon) -> Int {
+  @minutes_left_in_cell(canyon) + (cell - @cell - 1) * @pace
+}
+
+// Returns the minutes until the group climbs out, or none if it isn't making for an exit.
+pub fn Trip.minutes_to_exit(self, canyon: Canyon) -> Int? {
+  if @stage != :descending or @orders != :leave { return none }
+  @minutes_to(try canyon.exits.first_where(exit => exit > @cell), canyon)
+}
+
 // Plays the minute that ends at `now`.
 pub fn Trip.advance(edit self, canyon: Canyon, river: River, now: Minute) {
   claim if old @stage != :descending { self == old self }
@@ -78,6 +89,18 @@ pub fn Trip.advance(edit self, canyon: Canyon, river: River, now: Minute) {
 
   claim if old @stage == :descending and @stage is :descending | :stranded {
     (@stage == :stranded) == river.is_flooded(@cell, now)
+  }
+
+  // The countdown to an exit loses a minute each minute, and the group climbs out as it runs out.
+  // Only CONTINUE or a flood can stop that. If it was at an exit, the claims above had it out
+  // already.
+  spec is_between_exits = canyon.has_exits_in_order() and not canyon.exits.has(old @cell)
+  claim if is_between_exits and @orders == :leave and @stage != :stranded {
+    match (old self).minutes_to_exit(canyon) {
+      none => true
+      some(1) => @stage == :climbed_out
+      some(minutes) => @stage == :descending and @minutes_to_exit(canyon) == minutes - 1
+    }
   }
 
   // No group is caught by water that the base had no way to see.
