@@ -13,12 +13,18 @@
 4. My message arrives only at a marked contact point, and it does arrive at the next one.
 5. A group climbs out only if I told it to, and then at the first exit. Only a flood strands it.
 6. A completed trip earns points, a stranded group loses them, and each trip counts once.
-7. I'm never dealt a day on which careful watching couldn't get everyone out.
+7. I'm never dealt a day on which careful watching couldn't get everyone out. That includes taking a
+   LEAVE back at a later contact point, with no warning on show.
+8. A group that's making for an exit climbs out in exactly the minutes shown, unless it hears
+   CONTINUE or a flood catches it.
 
 ## Other rules
 - A message waits at the base until its group is at a contact point. A later one replaces it.
 - A group waits up to 8 extra minutes at a contact point, and then goes on by itself. Hearing either
   message ends that wait. CONTINUE takes back a LEAVE if the group hears it before the exit.
+- A group whose last heard message is LEAVE crosses a contact point at its own pace, and makes no
+  call. It still hears and acknowledges a message there. Its countdown to the exit is on show from
+  the minute that it hears LEAVE.
 - A flood is 40 mm/h of runoff, summed over the streams that have joined. Runoff is the rain times
   the ground's wetness.
 - Each slope has an automatic gauge, which may fail for the rest of the day, and one at a hut, which

@@ -42,14 +42,16 @@ It needs a color terminal of at least 80 by 24.
   message goes to one group alone.
 - A group climbs out exactly when it's at an exit and the last thing it heard was LEAVE. Short of
   that or the finish, it's stranded exactly when its place in the canyon is flooded.
+- The countdown to an exit is exact, unless the group hears CONTINUE or a flood catches it. That it's
+  on show all the way is only tested.
 - A completed trip is worth 100, a stranding -200, and a climb out from 0 to 99. A trip that has
   ended stays as it is, and starting a new day doesn't change the score.
 
 ## What's checked as it runs
 Before a day is dealt, the game plays it in every careful way, and deals another if any of those
 strands a group. Careful means never letting a group go on from a contact point while there's a
-yellow or red bar above it or to its left. That check itself is only tested, and so is how soon a
-day that passes it turns up.
+yellow or red bar above it or to its left. A careful player may take a LEAVE back when there's none.
+That check itself is only tested, and so is how soon a day that passes it turns up.
 
 ## What's only tested
 Making the weather, how the ground soaks and dries, that enough runoff does make a flood, the

@@ -24,14 +24,16 @@ fn shows_warning(river: River, cell: island.Cell, now: Minute) -> Bool {
 }
 
 // Returns the trip after each thing that a careful player might do this minute. A careful player
-// may answer a call at any time, but never lets a group go on while the gauges show a warning.
+// may answer a call or take a LEAVE back in any minute of contact, but never lets a group go on
+// while the gauges show a warning.
 fn careful_choices(descent: Descent, trip: Trip, now: Minute) -> List<Trip> {
-  if not trip.is_waiting_for_word(descent.canyon) { return [trip] }
+  if not trip.is_in_contact(descent.canyon) { return [trip] }
 
   is_warned = shows_warning(descent.river, trip.cell, now)
   var answered = trip
   answered.send(if is_warned { :leave } else { :go_on })
-  is_last_chance = trip.minutes_left_in_cell(descent.canyon) == 1
+  is_last_chance =
+    trip.is_waiting_for_word(descent.canyon) and trip.minutes_left_in_cell(descent.canyon) == 1
   if is_warned and is_last_chance { [answered] } else { [answered, trip] }
 }
 

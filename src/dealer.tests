@@ -1,5 +1,6 @@
-import ./fixtures { Burst, day_with }
+import ./fixtures { Burst, day_with, seven_falls_with }
 import ./lane
+import ./trip { Message }
 
 const showers = Outlook { storms: 5, heaviest_rain: 80, ground: (20, 55), failing_gauges: 3 }
 
@@ -13,6 +14,14 @@ test "a flood that starts from a clear sky is unfair, and one that builds up is 
 
 test "a warning that comes too late for the exit is unfair" {
   expect not is_fair(day_with([Burst { slope: 2, from: 50, until: 130, rain: 60 }]))
+}
+
+test "a day is unfair if a LEAVE that's taken back with no warning on show strands the group" {
+  // The shower has Maya called out at cell 16, and has gone by when she crosses cell 21.
+  shower = Burst { slope: 0, from: 124, until: 130, rain: 20 }
+  flood = Burst { slope: 0, from: 164, until: 190, rain: 60 }
+  expect not is_fair(seven_falls_with([shower, flood]))
+  expect is_fair(seven_falls_with([Burst { ..shower, until: 164 }, flood]))
 }
 
 test "a warning lasts until its water has gone by" {
@@ -54,6 +63,47 @@ test "a player who heeds the colors strands nobody, however they dawdle" (seed: 
   }
 
   expect day.descents.all(descent => descent.trip.stage != :stranded)
+}
+
+// Returns whether any way of heeding the colors strands the group. The player may do anything in a
+// minute of contact, except let the group go on while it looks dangerous.
+fn can_strand(descent: Descent, now: Minute, edit seen: List<(Minute, Trip)>) -> Bool {
+  trip = descent.trip
+  if trip.stage != :descending { return trip.stage == :stranded }
+  if seen.has((now, trip)) { return false }
+  seen.push((now, trip))
+
+  var options: List<Message?> = [none]
+  if trip.is_in_contact(descent.canyon) {
+    is_last_chance = descent.needs_answer() and trip.minutes_left_in_cell(descent.canyon) == 1
+    options = match (looks_dangerous(descent, now), is_last_chance) {
+      (false, _) => [:leave, none, :go_on]
+      (true, false) => [:leave, none]
+      (true, true) => [:leave]
+    }
+  }
+
+  for option in options {
+    var next = copy descent
+    if option is some(message) { next.trip.send(message) }
+    next.trip.advance(descent.canyon, descent.river, now + 1)
+    if can_strand(next, now + 1, edit seen) { return true }
+  }
+
+  false
+}
+
+test "a day is fair just if heeding the colors is safe, with any changes of mind" (seed: Int) {
+  set_time_limit(120s)
+
+  // A shower that may have Maya called out, and then a flood that may catch her if she goes on.
+  var rng = random.new(seed)
+  start = rng.between(100, 130)
+  shower = Burst { slope: rng.below(3), from: start, until: start + rng.between(1, 30), rain: 20 }
+  flood = Burst { slope: rng.below(3), from: rng.between(150, 190), until: 220, rain: 60 }
+  day = seven_falls_with([shower, flood])
+  var seen = List<(Minute, Trip)>()
+  expect is_fair(day) == not can_strand(day.descents[2], day.now, edit seen)
 }
 
 test "a player who says nothing strands as many groups as the dealer meant" {

@@ -42,7 +42,7 @@ pub fn draw() -> Frame {
     "here an extra {radio_wait} minutes for one. CONTINUE saves it that time.",
   ])
   explain(edit frame, 13, "E", exit_style, [
-    "An exit, worth a few points. After LEAVE, a group takes the next one.",
+    "An exit, worth a few points. LEAVE sends a group nonstop to the next.",
   ])
   explain(edit frame, 14, "⚑", exit_style, [
     "A completed trip earns {completion_points}. A group that a flood strands costs {stranding_penalty}.",

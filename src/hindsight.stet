@@ -29,7 +29,7 @@ fn best_points(descent: Descent) -> Int {
 }
 
 fn choices(descent: Descent, silent: Trip) -> List<Trip> {
-  if not silent.is_waiting_for_word(descent.canyon) { return [silent] }
+  if not silent.is_in_contact(descent.canyon) { return [silent] }
 
   var sent_on = silent, called_out = silent
   sent_on.send(:go_on)

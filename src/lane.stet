@@ -156,6 +156,8 @@ fn status_line(descent: Descent) -> (Text, Style) {
     :completed => ("Trip completed. +{trip.points()}", exit_style)
     :climbed_out => ("Climbed out safely. +{trip.points()}", Style { color: :green })
     :stranded => ("STRANDED on a ledge. {trip.points()}", Style { color: :red, bold: true })
+    :descending if trip.minutes_to_exit(descent.canyon) is some(minutes) =>
+      ("Making for the exit, {minutes} min away", Style {})
     :descending if trip.is_waiting_for_word(descent.canyon) => {
       minutes = trip.minutes_left_in_cell(descent.canyon)
       (" ON THE RADIO, going on in {minutes} min ", Style { ..contact_style, reverse: true })
@@ -169,10 +171,6 @@ fn status_line(descent: Descent) -> (Text, Style) {
 fn whats_next(descent: Descent) -> Text {
   canyon = descent.canyon
   trip = descent.trip
-  if trip.minutes_to_exit(canyon) is some(minutes) {
-    return "Making for the exit, {minutes} min away"
-  }
-
   match canyon.contact_points.first_where(point => point > trip.cell) {
     some(point) => "Out of contact, next radio in {trip.minutes_to(point, canyon)} min"
     none => "No more contact, {trip.minutes_to(canyon_length, canyon)} min to the finish"

@@ -40,7 +40,7 @@ fn news(descent: Descent, step: Step, minute: Minute) -> Entry? {
 fn guide_says(descent: Descent, step: Step, minute: Minute) -> Text? {
   Step { before, after } = step
   has_moved = after.cell != before.cell
-  if has_moved and after.is_in_contact(descent.canyon) {
+  if has_moved and after.is_waiting_for_word(descent.canyon) {
     sky = skies[minute.floor_mod(skies.size)]
     return "{sky}. {water(descent.river.flow(after.cell, minute))}"
   }
@@ -54,7 +54,8 @@ fn guide_says(descent: Descent, step: Step, minute: Minute) -> Text? {
     }
   }
 
-  if has_moved and not before.has_heard { "We can't wait any longer. Going on." } else { none }
+  has_given_up = has_moved and before.is_waiting_for_word(descent.canyon)
+  if has_given_up { "We can't wait any longer. Going on." } else { none }
 }
 
 // Returns the entries in order of time.

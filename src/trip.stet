@@ -48,8 +48,9 @@ pub fn Trip.is_in_contact(self, canyon: Canyon) -> Bool {
   @stage == :descending and canyon.contact_points.has(@cell)
 }
 
+// A group that's making for an exit is still in contact as it passes, but doesn't stop or call.
 pub fn Trip.is_waiting_for_word(self, canyon: Canyon) -> Bool {
-  @is_in_contact(canyon) and not @has_heard
+  @is_in_contact(canyon) and not @has_heard and @orders != :leave
 }
 
 // Returns the minutes until the group leaves its cell, if it hears nothing more.
