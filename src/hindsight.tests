@@ -1,5 +1,5 @@
 import random
-import ./fixtures { Burst, day_with, morning_flood }
+import ./fixtures { Burst, at, day_with, morning_flood }
 import ./trip { Message }
 import ./week
 
@@ -21,8 +21,18 @@ expect on_maya([Burst { slope: 2, from: 104, until: 130, rain: 30 }], none)
   == "A full trip, though the water rose to 75% of a flood."
 
 expect on_maya([], :leave) == "Safe, but if you'd said to continue, they'd have finished."
-expect on_maya(morning_flood, :leave) == "A good call. A flood would have caught them at 09:22."
+expect on_maya(morning_flood, :leave) == "A good call. A flood would have caught them at 09:25."
 expect on_maya(morning_flood, none) == "Caught at 09:19, mainly by rain on The Piton at 08:44."
+
+test "calling a group out isn't praised if prompt answers would have outrun the flood" {
+  expect on_maya([Burst { slope: 2, from: at(9, 35), until: at(9, 51), rain: 60 }], :leave)
+    == "Safe, but if you'd said to continue, they'd have finished."
+}
+
+test "calling a group out isn't praised if waiting would have let the flood go by" {
+  expect on_maya([Burst { slope: 0, from: at(8, 50), until: at(9, 1), rain: 60 }], :leave)
+    == "Safe, but with the right waits, they could have finished."
+}
 
 test "the best score takes the furthest exit that hurrying can reach" {
   expect best_possible(day_with([])) == 300
