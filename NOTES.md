@@ -17,6 +17,7 @@
    LEAVE back at a later contact point, with no warning on show.
 8. A group that's making for an exit climbs out in exactly the minutes shown, unless it hears
    CONTINUE or a flood catches it.
+9. I'm never told "A good call" when the group could still have finished.
 
 ## Other rules
 - A message waits at the base until its group is at a contact point. A later one replaces it.
@@ -33,6 +34,10 @@
   ended.
 - A day ends when all three trips have. A stranded group is back at work the next morning, and the
   ground's wetness at dawn comes from the forecast, not from the day before.
+- A climb out is judged from the minute in which the group heard the LEAVE that it obeyed, which is
+  the first since it last heard CONTINUE. The evening says whether CONTINUE, then and at once at each
+  later contact point, would have finished the trip, or else whether other waits could have. If not,
+  it was a good call, and the time given is when the group that never waited is stranded.
 - If the base said nothing, one group would be stranded on Monday, up to two on Tuesday and
   Thursday, one or two on Wednesday, and one to three on Friday.
 - The clock slows while a group waits for an answer. It stops for the guide, for the question

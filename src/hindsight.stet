@@ -2,12 +2,12 @@
 import ./day { Day, Descent, clock_time }
 import ./river { flood_level }
 import ./slope { Minute }
-import ./trip { Trip, stranding_penalty }
+import ./trip { Trip, completion_points, stranding_penalty }
 import ./weather { setting_off }
 
-// Returns the most points that any messages could have earned.
-fn best_points(descent: Descent) -> Int {
-  var trips: List<Trip> = [Trip.new(descent.trip.pace)], now = setting_off
+// Returns the most points that any messages could have earned, from how a trip stood at a minute.
+fn best_points(descent: Descent, from: Trip, minute: Minute) -> Int {
+  var trips: List<Trip> = [from], now = minute
   var best = -stranding_penalty
   while not trips.is_empty() {
     earlier = replace(edit trips, [])
@@ -37,7 +37,9 @@ fn choices(descent: Descent, silent: Trip) -> List<Trip> {
   [silent, sent_on, called_out]
 }
 
-pub fn best_possible(day: Day) -> Int { day.descents.sum(descent => best_points(descent)) }
+pub fn best_possible(day: Day) -> Int {
+  day.descents.sum(descent => best_points(descent, Trip.new(descent.trip.pace), setting_off))
+}
 
 // Returns a line on how a trip went, or none if it hasn't ended.
 pub fn verdict(descent: Descent) -> Text? {
@@ -63,15 +65,25 @@ fn closest_call(descent: Descent) -> Text {
 }
 
 fn had_they_gone_on(descent: Descent) -> Text {
+  // This is the step in which the group first heard the LEAVE that it obeyed.
   index = descent.steps.find_last_where(step => step.before.orders == :go_on)
     else panic("every trip starts with orders to go on")
-  var trip = copy descent.steps[index].before
-  trip.send(:go_on)
-  (ending, ended_at) = Descent { ..descent, trip }.left_alone(minute_of(index) - 1)
-  if ending.stage == :stranded {
-    "A good call. A flood would have caught them at {clock_time(ended_at)}."
-  } else {
+  undecided = descent.steps[index].before.without_message()
+  start = minute_of(index) - 1
+
+  var hurried = copy undecided, now = start
+  while hurried.stage == :descending {
+    hurried.send(:go_on)
+    now += 1
+    hurried.advance(descent.canyon, descent.river, now)
+  }
+
+  if hurried.stage == :completed {
     "Safe, but if you'd said to continue, they'd have finished."
+  } else if best_points(descent, undecided, start) == completion_points {
+    "Safe, but with the right waits, they could have finished."
+  } else {
+    "A good call. A flood would have caught them at {clock_time(now)}."
   }
 }
 

@@ -37,6 +37,23 @@ test "calling a group out isn't praised if waiting would have let the flood go b
     == "Safe, but with the right waits, they could have finished."
 }
 
+test "a call is judged from the first LEAVE since the last CONTINUE" {
+  // Only a wait at the first contact point lets this flood go by, and any message ends that wait.
+  var day = day_with([Burst { slope: 1, from: at(8, 10), until: at(8, 16), rain: 60 }])
+  while day.now < at(8, 8) { day.advance() }
+  (second, expected) = each(
+    (Message.leave, "Safe, but with the right waits, they could have finished."),
+    (Message.go_on, "A good call. A flood would have caught them at 08:36."),
+  )
+  for message in [Message.leave, second, :leave] {
+    day.send(0, message)
+    day.advance()
+  }
+
+  while not day.is_over() { day.advance() }
+  expect verdict(day.descents[0]) == expected
+}
+
 test "the best score takes the furthest exit that hurrying can reach" {
   expect best_possible(day_with([])) == 300
   expect best_possible(played(morning_flood, none)) == 21 + 200

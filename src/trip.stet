@@ -44,6 +44,9 @@ pub fn Trip.send(edit self, message: Message) {
   if @stage == :descending { @outbox = message }
 }
 
+// Returns the trip as it would be if the message that's on its way had never been sent.
+pub fn Trip.without_message(self) -> Trip { Trip { ..self, outbox: none } }
+
 pub fn Trip.is_in_contact(self, canyon: Canyon) -> Bool {
   @stage == :descending and canyon.contact_points.has(@cell)
 }
