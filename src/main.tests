@@ -19,9 +19,15 @@ test "q quits, and the terminal is put back" {
   expect Stdout.out.contains("LEAVE sent")
 }
 
+test "before Monday's groups go in, q quits at once" {
+  run_as_written()
+  Stdin.after(1s, each("q", "\rq", "\r\rq"))
+  expect main() == 0
+}
+
 test "Ctrl-C isn't a success" {
   run_as_written()
-  Stdin.after(1s, "\x03")
+  Stdin.after(1s, each("\x03", "\r\r\rq\x03"))
   expect main() == 130
 }
 

@@ -165,3 +165,58 @@ test "while groups are in the canyons, q stops the clock and asks first" {
   player.wait(400ms)
   expect player.screen().contains("08:01") and not player.session.has_quit()
 }
+
+const question = "Quit, and give up this week?"
+
+// Goes on to the next screen, by Enter or by playing the day out.
+fn Player.go_on(edit self, screens: Int = 1) {
+  for _ in 0..screens {
+    if @app.screen == :watching {
+      @press("1l2l3l")
+      @finish_day()
+    } else {
+      @press("\r")
+    }
+  }
+}
+
+test "q asks first in the guide, in a replay, on Tuesday morning and on Friday evening" {
+  (screens, keys, sign) = each(
+    (0, "?", "Radio contact"),
+    (1, left, "REPLAY"),
+    (2, "", "Day 2 of 5"),
+    (13, "", "Friday 08:"),
+  )
+  var player = Player.new()
+  player.go_on(screens)
+  player.press(keys)
+  before = player.screen()
+  expect before.contains(sign)
+  player.press("q")
+  asked = player.screen()
+  expect not player.session.has_quit() and asked.contains(question)
+  player.press("\r")
+  expect player.screen() == asked
+  player.press("n")
+  expect player.screen() == before
+  player.press("qy")
+  expect player.session.has_quit()
+}
+
+test "q quits at once on the results, and on the next Monday morning" {
+  (screens, sign) = each((14, "You scored"), (15, "Day 1 of 5"))
+  var player = Player.new()
+  player.go_on(screens)
+  expect player.screen().contains(sign)
+  player.press("q")
+  expect player.session.has_quit()
+}
+
+test "q quits at once on a terminal that's too small, even if the question had been asked" {
+  var player = Player.new()
+  player.press(each("", "q"))
+  player.session.resize((79, 24))
+  expect player.screen().contains("80 by 24")
+  player.press("q")
+  expect player.session.has_quit()
+}
