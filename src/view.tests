@@ -220,3 +220,45 @@ test "q quits at once on a terminal that's too small, even if the question had b
   player.press("q")
   expect player.session.has_quit()
 }
+
+type Presses = List<u8> where it.size <= 20
+
+test "no keys lose a week without asking, and playing on changes nothing" (presses: Presses) {
+  set_time_limit(120s)
+  var tour = Player.new()
+  for _ in 0..=16 {
+    check_quitting(tour.app, presses)
+    tour.go_on()
+  }
+}
+
+// Presses keys from one screen of the week, and judges what's at stake by what the player has seen.
+fn check_quitting(app: App, presses: [u8]) {
+  keys = ["q", "?", "\r", "n", "\x1b", "q", left, " ", "l", "2", "f", "y"]
+  var player = Player { app, session: ui.Session.new((80, 24)) }
+  var is_at_stake = true, asked_from: App? = none
+  for press in presses {
+    screen = player.screen()
+    if screen.contains("You scored") or screen.contains("Day 1 of 5") { is_at_stake = false }
+    if screen.contains("Monday 08:00") { is_at_stake = true }
+
+    key = keys[press % keys.size]
+    before = player.app
+    player.press(key)
+    quits = if asked_from is none { key == "q" and not is_at_stake } else { key == "y" }
+    expect player.session.has_quit() == quits
+    if quits { return }
+
+    if asked_from is none {
+      if key == "q" { asked_from = before }
+    } else if key is "n" | "q" | "\x1b" {
+      expect player.app == asked_from
+      asked_from = none
+    } else {
+      player.wait(400ms)
+      expect player.app == before
+    }
+
+    expect player.screen().contains(question) == (asked_from is not none)
+  }
+}
