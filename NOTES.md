@@ -42,4 +42,8 @@
   Thursday, one or two on Wednesday, and one to three on Friday.
 - The clock slows while a group waits for an answer. It stops for the guide, for the question
   before quitting, and while the terminal is too small.
+- From when Monday's groups go in until the week's results are shown, q asks first, on every screen.
+  Then y quits, and n, q or Esc returns to just where the player was. The game's other keys, such as
+  Enter and ?, do nothing meanwhile. At other times, and while the terminal is too small, q quits at
+  once. Ctrl-C always does.
 - "Play another week" uses the next seed. Nothing is saved.

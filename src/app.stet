@@ -33,6 +33,15 @@ pub fn App.proceed(edit self) {
   }
 }
 
+// Returns whether quitting would lose a week, which has begun and whose results haven't been shown.
+pub fn App.is_week_at_stake(self) -> Bool {
+  match @screen {
+    :title | :results => false
+    :morning => @week.weekday != :monday
+    :watching | :evening => true
+  }
+}
+
 pub fn App.select(edit self, lane: Lane) { @selected = lane }
 
 // Goes around from the last canyon to the first, and back.

@@ -32,11 +32,6 @@ pub fn watching(app: App) -> Frame {
   }
 
   draw_log(edit frame, day)
-  if app.is_asked_to_quit {
-    put_keys(edit frame, [("Quit, and give up this week?", ""), ("y", "quit"), ("n", "play on")])
-    return frame
-  }
-
   put_keys(edit frame, [
     ("1-3", "group"),
     ("c", "continue"),

@@ -21,6 +21,7 @@ pub fn show(edit app: App) {
     }
   })
 
+  // This gets a q only if handle_keys didn't take it.
   if is_letter('q') { ui.quit() }
 }
 
@@ -43,6 +44,18 @@ fn beat() -> Int {
 }
 
 fn draw(app: App) -> Frame {
+  var frame = draw_screen(app)
+  if app.is_asked_to_quit { draw_quit_question(edit frame) }
+  frame
+}
+
+// The question takes the place of any screen's last row.
+fn draw_quit_question(edit frame: Frame) {
+  frame.put(0, page.height - 1, " ".repeat(page.width), page.faint)
+  page.put_keys(edit frame, [("Quit, and give up this week?", ""), ("y", "quit"), ("n", "play on")])
+}
+
+fn draw_screen(app: App) -> Frame {
   if app.is_reading_guide { return guide.draw() }
   match app.screen {
     :title => cards.title(beat())
@@ -54,6 +67,13 @@ fn draw(app: App) -> Frame {
 }
 
 fn handle_keys(edit app: App) {
+  if app.is_asked_to_quit {
+    if is_letter('y') { ui.quit() }
+    if is_letter('n') or is_letter('q') or ui.is_pressed(:escape) { app.toggle_quit_question() }
+    return
+  }
+
+  if app.is_week_at_stake() and is_letter('q') { return app.toggle_quit_question() }
   if app.screen != :title and ui.is_pressed(:char('?')) { app.toggle_guide() }
   if app.is_reading_guide {
     if ui.is_pressed(:enter) or ui.is_pressed(:escape) { app.toggle_guide() }
@@ -66,14 +86,6 @@ fn handle_keys(edit app: App) {
 }
 
 fn watch(edit app: App) {
-  if app.is_asked_to_quit {
-    if is_letter('y') { ui.quit() }
-    if is_letter('n') or is_letter('q') or ui.is_pressed(:escape) { app.toggle_quit_question() }
-    return
-  }
-
-  // Q is next to the keys that choose a group, so here it asks first.
-  if is_letter('q') { app.toggle_quit_question() }
   if ui.is_pressed(:char('1')) { app.select(0) }
   if ui.is_pressed(:char('2')) { app.select(1) }
   if ui.is_pressed(:char('3')) { app.select(2) }

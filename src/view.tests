@@ -168,8 +168,8 @@ test "while groups are in the canyons, q stops the clock and asks first" {
 
 const question = "Quit, and give up this week?"
 
-// Goes on to the next screen, by Enter or by playing the day out.
-fn Player.go_on(edit self, screens: Int = 1) {
+// Goes on by this many screens, by Enter or by playing the day out.
+fn Player.go_on(edit self, screens: Int) {
   for _ in 0..screens {
     if @app.screen == :watching {
       @press("1l2l3l")
@@ -225,10 +225,14 @@ type Presses = List<u8> where it.size <= 20
 
 test "no keys lose a week without asking, and playing on changes nothing" (presses: Presses) {
   set_time_limit(120s)
-  var tour = Player.new()
+  var app = copy Player.new().app
   for _ in 0..=16 {
-    check_quitting(tour.app, presses)
-    tour.go_on()
+    check_quitting(app, presses)
+    if app.screen == :watching {
+      while app.screen == :watching { app.tick() }
+    } else {
+      app.proceed()
+    }
   }
 }
 

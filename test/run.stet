@@ -38,6 +38,8 @@ fn main() {
   terminal.add("\r".bytes)
   wait_for(terminal, edit screen, "Day 2 of 5    Score 22")
   terminal.add("q".bytes)
+  wait_for(terminal, edit screen, "Quit, and give up this week?")
+  terminal.add("y".bytes)
 
   // Read to the end, since it can't end while the terminal's buffer is full.
   while tasks.limit_waits(10s, () => terminal.next()) is not none {}
