@@ -5,6 +5,10 @@
   earns a little for the distance it covered, so that reaching one more exit is worth a thought.
 - "Soaked ground sheds water faster" is taken to mean that more of each minute's rain runs off. The
   water's speed down a stream doesn't change, so that the player can time it by eye.
+- "The countdown to the exit stays on show" is taken to include the contact point where the group
+  first hears LEAVE, so "On the radio, about to move" only follows a CONTINUE.
+- "No warning on show" is taken to mean as the group hears the CONTINUE. One that was sent ahead, and
+  is left to arrive after a warning has appeared, isn't careful.
 
 ## Rules that must always hold
 1. Every flood comes from rain that fell upstream, and the water takes time to get there.

@@ -31,7 +31,7 @@ It needs a color terminal of at least 80 by 24.
 | c, l | Send it CONTINUE or LEAVE |
 | Space, f | Pause, or change speed |
 | ←, → | In the evening, replay the day with the real water shown |
-| Enter, ?, q | Go on, read the guide, quit |
+| Enter, ?, q | Go on, read the guide, quit (which asks first during a week) |
 
 ## What's proved
 - A flood is made of rain that fell upstream at least 15 minutes earlier.
@@ -42,8 +42,8 @@ It needs a color terminal of at least 80 by 24.
   message goes to one group alone.
 - A group climbs out exactly when it's at an exit and the last thing it heard was LEAVE. Short of
   that or the finish, it's stranded exactly when its place in the canyon is flooded.
-- The countdown to an exit is exact, unless the group hears CONTINUE or a flood catches it. That it's
-  on show all the way is only tested.
+- The countdown to an exit is exact, unless the group hears CONTINUE or a flood catches it. That
+  it's on show all the way is only tested.
 - A completed trip is worth 100, a stranding -200, and a climb out from 0 to 99. A trip that has
   ended stays as it is, and starting a new day doesn't change the score.
 
@@ -54,6 +54,6 @@ yellow or red bar above it or to its left. A careful player may take a LEAVE bac
 That check itself is only tested, and so is how soon a day that passes it turns up.
 
 ## What's only tested
-Making the weather, how the ground soaks and dries, that enough runoff does make a flood, the
-groups' timing, adding up the score, the log, the evening's verdicts, the keys, and everything
+Making the weather, how the ground soaks and dries, that enough runoff does make a flood, the rest of
+the groups' timing, adding up the score, the log, the evening's verdicts, the keys, and everything
 that's drawn, including that the bars match the gauges' reports.
