@@ -33,3 +33,13 @@ test "dry ground soaks up a downpour that soaked ground turns into a flood" {
   expect flooded_minutes(fern_gorge([downpour]), 0).is_empty()
   expect flooded_minutes(fern_gorge([Burst { ..downpour, wetness: 50 }]), 0) == [120]
 }
+
+test "three light streams make a flood together" {
+  river = fern_gorge([
+    Burst { slope: 2, from: 100, until: 101, rain: 14 },
+    Burst { slope: 1, from: 103, until: 104, rain: 13 },
+    Burst { slope: 0, from: 112, until: 113, rain: 13 },
+  ])
+  expect flooded_minutes(river, 21).is_empty()
+  expect flooded_minutes(river, 22) == [142]
+}
