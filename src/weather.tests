@@ -34,3 +34,10 @@ test "a storm builds, peaks and dies away as it drifts downwind" {
   expect storm.rain(:north, 5, 120) > storm.rain(:north, 3, 120)
   expect storm.rain(:south, 5, 120) < storm.rain(:south, 3, 120)
 }
+
+test "each slope's ground is soaked by its own rain" (seed: Int) {
+  for catchment in catchments(weather_for(seed, stormy)) {
+    rains = catchment.samples.map(sample => sample.rain)
+    expect catchment.samples == slope.soak(catchment.samples[0].wetness, rains)
+  }
+}
