@@ -1,5 +1,5 @@
 // A day's three descents, which share one clock.
-import ./island { Canyon, canyons }
+import ./island { Canyon, Cell, canyons }
 import ./river { River }
 import ./slope { Minute }
 import ./trip { Message, Pace, Trip }
@@ -33,8 +33,24 @@ pub fn Descent.needs_answer(self) -> Bool {
 
 // Returns how and when the trip would end, if nothing were sent after `start`.
 pub fn Descent.left_alone(self, start: Minute) -> (Trip, Minute) {
+  claim terminates
+
+  // A group that isn't called out, and whose canyon doesn't flood, completes its trip.
+  spec is_going_on =
+    @trip.stage == :descending and @trip.orders == :go_on and @trip.outbox != :leave
+  spec is_calm = every cell: Cell {
+    every minute: Minute { not @river.has_flood(cell, minute) }
+  }
+
+  claim if is_going_on and is_calm { result.0.stage == :completed }
+
   var trip = @trip, now = start
   while trip.stage == :descending {
+    decreases trip.most_minutes_left()
+    invariant if is_going_on and is_calm {
+      trip.stage is :descending | :completed and trip.orders == :go_on and trip.outbox != :leave
+    }
+
     now += 1
     trip.advance(@canyon, @river, now)
   }

@@ -33,6 +33,7 @@ pub type Trip {
   pub readonly has_heard: Bool = false,
 }
   claim (@stage == :completed) == (@cell == canyon_length)
+  claim @minutes_in_cell < @pace + 8
 
 pub fn Trip.new(pace: Pace) -> Trip { Trip { pace } }
 
@@ -73,6 +74,14 @@ pub fn Trip.minutes_to_exit(self, canyon: Canyon) -> Int? {
   @minutes_to(try canyon.exits.first_where(exit => exit > @cell), canyon)
 }
 
+// Returns the minutes that the trip would still take if the group waited in every cell.
+pub spec fn Trip.most_minutes_left(self) -> Int {
+  claim result >= 0 and (result == 0) == (@stage != :descending)
+
+  if @stage != :descending { return 0 }
+  (canyon_length - @cell) * (@pace + 8) - @minutes_in_cell
+}
+
 // Plays the minute that ends at `now`.
 pub fn Trip.advance(edit self, canyon: Canyon, river: River, now: Minute) {
   claim if old @stage != :descending { self == old self }
@@ -86,6 +95,26 @@ pub fn Trip.advance(edit self, canyon: Canyon, river: River, now: Minute) {
 
   // The group can't skip a contact point or an exit.
   claim @cell == old @cell or @cell == old @cell + 1
+
+  // It crosses each cell at its own pace. It stays up to 8 minutes longer only at a contact point
+  // where it has heard nothing, and not if it's making for an exit.
+  spec is_answered =
+    old @has_heard or (canyon.contact_points.has(old @cell) and old @outbox is not none)
+  spec waits = canyon.contact_points.has(old @cell) and not is_answered and old @orders == :go_on
+  spec stay = if waits { old @pace + 8 } else { old @pace }
+  claim @pace == old @pace
+  claim if old @stage == :descending {
+    if old @minutes_in_cell + 1 < stay {
+      @cell == old @cell
+        and @minutes_in_cell == old @minutes_in_cell + 1
+        and @has_heard == is_answered
+    } else {
+      @cell == old @cell + 1 and @minutes_in_cell == 0 and not @has_heard
+    }
+  }
+
+  // No messages can keep a group in its canyon forever.
+  claim if old @stage == :descending { @most_minutes_left() < (old self).most_minutes_left() }
 
   claim if old @stage == :descending and @stage != :completed {
     (@stage == :climbed_out) == (@orders == :leave and canyon.exits.has(@cell))
