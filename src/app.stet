@@ -19,11 +19,21 @@ pub type App {
   // The minute that the evening's replay is showing.
   pub readonly replayed: Minute = 0,
 }
+  // The evening gives away the real water, so it comes just when the last trip has ended.
+  claim (@screen is :evening | :results) == @week.today.is_over()
+  claim if @screen == :results { @week.weekday == :friday }
+
+  // The replay shows a minute that has been played.
+  claim if @screen == :evening { setting_off < @replayed <= @week.today.now }
 
 pub fn App.new(seed: Int) -> App { App { week: Week.new(seed) } }
 
 // Goes on from a screen that's only there to be read.
 pub fn App.proceed(edit self) {
+  // A week and its score are kept until its results have been shown.
+  claim if old @screen != :results { @week.score() == (old @week).score() }
+  claim if old @screen is not :evening | :results { @week == old @week }
+
   match @screen {
     :title => (@screen, @is_reading_guide) = (:morning, true)
     :morning => @screen = :watching
@@ -47,7 +57,12 @@ pub fn App.select(edit self, lane: Lane) { @selected = lane }
 // Goes around from the last canyon to the first, and back.
 pub fn App.move_selection(edit self, step: Int) { @selected = (@selected + step).floor_mod(3) }
 
-pub fn App.send(edit self, message: Message) { @week.send(@selected, message) }
+pub fn App.send(edit self, message: Message) {
+  claim @week.today.is_after_sending(old @week.today, @selected, message)
+  claim self == App { ..old self, week: @week } and @week.score() == (old @week).score()
+
+  @week.send(@selected, message)
+}
 
 pub fn App.toggle_guide(edit self) { @is_reading_guide = not @is_reading_guide }
 pub fn App.toggle_quit_question(edit self) { @is_asked_to_quit = not @is_asked_to_quit }
@@ -61,6 +76,11 @@ pub fn App.minute_length(self) -> Duration {
 }
 
 pub fn App.tick(edit self) {
+  claim @week.today.is_minute_after(old @week.today)
+  claim @week.score() == (old @week).score() + @week.today.points_since(old @week.today)
+  claim self == App { ..old self, week: @week, screen: @screen, replayed: @replayed }
+  claim @screen == if @week.today.is_over() { :evening } else { old @screen }
+
   @week.advance()
   if @week.today.is_over() {
     @screen = :evening

@@ -63,6 +63,14 @@ pub type Day {
   pub readonly now: Minute,
   pub readonly descents: [Descent; 3],
 }
+  // Each minute that has been played is on record once.
+  claim every descent in @descents { descent.steps.size == @now - setting_off }
+
+// Says that it's 08:00, and that each group is at the top of its canyon.
+pub spec fn Day.is_at_start(self) -> Bool {
+  @now == setting_off
+    and every descent in @descents { descent.trip == Trip.new(descent.group.pace) }
+}
 
 pub fn Day.new(weather: Weather, groups: [Group; 3]) -> Day {
   descents = [
@@ -73,7 +81,18 @@ pub fn Day.new(weather: Weather, groups: [Group; 3]) -> Day {
   Day { wind: weather.wind, now: setting_off, descents }
 }
 
+// Says that this is `earlier` with a message sent to one group, and no other change.
+pub spec fn Day.is_after_sending(self, earlier: Day, lane: Lane, message: Message) -> Bool {
+  @wind == earlier.wind and @now == earlier.now and every other in 0..3 {
+    before = earlier.descents[other]
+    trip = if other == lane { before.trip.after_sending(message) } else { before.trip }
+    @descents[other] == Descent { ..before, trip }
+  }
+}
+
 pub fn Day.send(edit self, lane: Lane, message: Message) {
+  claim @is_after_sending(old self, lane, message)
+
   // A message is for one group alone.
   claim every other in 0..3 {
     if other != lane { @descents[other] == (old @descents)[other] }
@@ -90,15 +109,18 @@ spec fn trip_after(descent: Descent, minute: Minute) -> Trip {
   trip
 }
 
-pub fn Day.advance(edit self) {
-  // Each trip moves on by one minute, in its own canyon, and the weather isn't touched.
-  claim @now == old @now + 1
-  claim every lane in 0..3 {
-    before = (old @descents)[lane]
-    @descents[lane].trip == trip_after(before, @now)
-      and @descents[lane].canyon == before.canyon
-      and @descents[lane].river == before.river
+// Says that each trip has moved on from `earlier` by one minute, in its own canyon, that this is on
+// record, and that the weather hasn't been touched.
+pub spec fn Day.is_minute_after(self, earlier: Day) -> Bool {
+  @wind == earlier.wind and @now == earlier.now + 1 and every lane in 0..3 {
+    (before, after) = (earlier.descents[lane], @descents[lane])
+    after == Descent { ..before, trip: trip_after(before, @now), steps: after.steps }
+      and after.steps == before.steps + [Step { before: before.trip, after: after.trip }]
   }
+}
+
+pub fn Day.advance(edit self) {
+  claim @is_minute_after(old self)
 
   @now += 1
   for edit descent in @descents {
@@ -121,9 +143,23 @@ pub fn Day.as_of(self, minute: Minute) -> Day {
   Day { wind: @wind, now: minute, descents }
 }
 
-pub fn Day.is_over(self) -> Bool { @descents.all(descent => descent.trip.stage != :descending) }
+pub fn Day.is_over(self) -> Bool {
+  claim result == every lane in 0..3 { @descents[lane].trip.stage != :descending }
+
+  @descents.all(descent => descent.trip.stage != :descending)
+}
 
 pub fn Day.points(self) -> Int { @descents.sum(descent => descent.trip.points()) }
+
+// Returns the points of the trips that were still under way in `earlier`.
+pub spec fn Day.points_since(self, earlier: Day) -> Int {
+  var points = 0
+  for lane in 0..3 {
+    if earlier.descents[lane].trip.stage == :descending { points += @descents[lane].trip.points() }
+  }
+
+  points
+}
 
 pub fn clock_time(minute: Minute) -> Text {
   "{(7 + minute / 60).zero_pad(2)}:{(minute % 60).zero_pad(2)}"

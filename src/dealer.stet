@@ -66,7 +66,7 @@ pub fn strandings_if_silent(day: Day) -> Int {
 // Returns a fair day on which `floods` groups would be stranded if the base said nothing. The
 // outlook has to make such a day likely enough, since this goes on until it finds one.
 pub fn deal(edit rng: Rng, outlook: Outlook, floods: Int) -> Day {
-  claim is_fair(result) and result.points() == 0
+  claim is_fair(result) and result.points() == 0 and result.is_at_start()
 
   var groups: [Group; 3] = [:club, :students, :family]
   rng.shuffle(edit groups)

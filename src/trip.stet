@@ -37,10 +37,14 @@ pub type Trip {
 
 pub fn Trip.new(pace: Pace) -> Trip { Trip { pace } }
 
+// Sending changes nothing in the canyon, and nothing is sent to a group whose trip has ended.
+pub spec fn Trip.after_sending(self, message: Message) -> Trip {
+  if @stage == :descending { Trip { ..self, outbox: message } } else { self }
+}
+
 // Replaces any message that hasn't been heard yet.
 pub fn Trip.send(edit self, message: Message) {
-  // Sending changes nothing in the canyon.
-  claim self == if @stage == :descending { Trip { ..old self, outbox: message } } else { old self }
+  claim self == (old self).after_sending(message)
 
   if @stage == :descending { @outbox = message }
 }

@@ -56,7 +56,7 @@ table floods(weekday: Weekday) -> (Int, Int) {
 }
 
 fn deal(seed: Int, weekday: Weekday) -> Day {
-  claim dealer.is_fair(result) and result.points() == 0
+  claim dealer.is_fair(result) and result.points() == 0 and result.is_at_start()
 
   var rng = random.stream(seed, Int(weekday))
   (fewest, most) = floods(weekday)
@@ -74,20 +74,35 @@ pub type Week {
 
 pub fn Week.new(seed: Int) -> Week {
   claim dealer.is_fair(result.today)
+  claim result.weekday == :monday and result.score() == 0 and result.today.is_at_start()
 
   Week { seed, weekday: :monday, today: deal(seed, :monday), past: [] }
 }
 
-pub fn Week.send(edit self, lane: Lane, message: Message) { @today.send(lane, message) }
+pub fn Week.send(edit self, lane: Lane, message: Message) {
+  claim @today.is_after_sending(old @today, lane, message)
+  claim self == Week { ..old self, today: @today }
+  claim @score() == (old self).score()
 
-pub fn Week.advance(edit self) { @today.advance() }
+  @today.send(lane, message)
+}
+
+pub fn Week.advance(edit self) {
+  claim @today.is_minute_after(old @today)
+  claim self == Week { ..old self, today: @today }
+
+  // A trip counts once, in the minute that it ends.
+  claim @score() == (old self).score() + @today.points_since(old @today)
+
+  @today.advance()
+}
 
 pub fn Week.score(self) -> Int { @past.sum(day => day.points()) + @today.points() }
 
 // Returns false, and does nothing, if today isn't over or is the last day.
 pub fn Week.start_next_day(edit self) -> Bool {
   claim result == ((old @today).is_over() and old @weekday != :friday)
-  claim if result { dealer.is_fair(@today) } else { self == old self }
+  claim if result { dealer.is_fair(@today) and @today.is_at_start() } else { self == old self }
 
   // A day that's over is kept just as it ended, and only once.
   claim if result { @past == old @past + [old @today] }
