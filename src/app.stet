@@ -57,7 +57,13 @@ pub fn App.select(edit self, lane: Lane) { @selected = lane }
 // Goes around from the last canyon to the first, and back.
 pub fn App.move_selection(edit self, step: Int) { @selected = (@selected + step).floor_mod(3) }
 
+// Says that the canyons are being watched, with nothing over them.
+pub spec fn App.shows_gauges(self) -> Bool {
+  @screen == :watching and not @is_reading_guide and not @is_asked_to_quit
+}
+
 pub fn App.send(edit self, message: Message) {
+  proved require @shows_gauges()
   claim @week.today.is_after_sending(old @week.today, @selected, message)
   claim self == App { ..old self, week: @week } and @week.score() == (old @week).score()
 
@@ -76,6 +82,7 @@ pub fn App.minute_length(self) -> Duration {
 }
 
 pub fn App.tick(edit self) {
+  proved require @shows_gauges() and not @is_paused
   claim @week.today.is_minute_after(old @week.today)
   claim @week.score() == (old @week).score() + @week.today.points_since(old @week.today)
   claim self == App { ..old self, week: @week, screen: @screen, replayed: @replayed }

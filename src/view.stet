@@ -86,6 +86,8 @@ fn handle_keys(edit app: App) {
 }
 
 fn watch(edit app: App) {
+  proved require app.shows_gauges()
+
   if ui.is_pressed(:char('1')) { app.select(0) }
   if ui.is_pressed(:char('2')) { app.select(1) }
   if ui.is_pressed(:char('3')) { app.select(2) }
