@@ -31,6 +31,11 @@ pub fn Descent.needs_answer(self) -> Bool {
   @trip.is_waiting_for_word(@canyon) and @trip.outbox is none
 }
 
+// Returns a trip in this canyon a minute after `now`, if `message` is what the base is sending.
+pub spec fn Descent.next(self, trip: Trip, message: Message?, now: Int) -> Trip {
+  trip.after_minute(message, @canyon, @river, now + 1)
+}
+
 // Returns how and when the trip would end, if nothing were sent after `start`.
 pub fn Descent.left_alone(self, start: Minute) -> (Trip, Minute) {
   claim terminates

@@ -5,17 +5,62 @@ import ./slope { Minute }
 import ./trip { Trip, completion_points, stranding_penalty }
 import ./weather { setting_off }
 
+// Returns the most points that a trip can still earn, whatever is sent or not in each minute.
+spec fn most_points(descent: Descent, trip: Trip, now: Int) -> Int {
+  decreases trip.most_minutes_left()
+  claim -200 <= result <= 100
+
+  if trip.stage != :descending { return trip.points() }
+  max(
+    most_points(descent, descent.next(trip, none, now), now + 1),
+    max(
+      most_points(descent, descent.next(trip, :go_on, now), now + 1),
+      most_points(descent, descent.next(trip, :leave, now), now + 1),
+    ),
+  )
+}
+
+spec fn most_of(descent: Descent, trips: [Trip], now: Int) -> Int {
+  claim result >= -200 and every trip in trips { most_points(descent, trip, now) <= result }
+
+  last = trips.last() else return -200
+  max(most_of(descent, trips[..trips.size - 1], now), most_points(descent, last, now))
+}
+
 // Returns the most points that any messages could have earned, from how a trip stood at a minute.
 fn best_points(descent: Descent, from: Trip, minute: Minute) -> Int {
+  proved require from.outbox is none
+  claim result == most_points(descent, from, minute)
+
   var trips: List<Trip> = [from], now = minute
   var best = -stranding_penalty
   while not trips.is_empty() {
+    invariant every trip in trips { trip.outbox is none }
+    invariant best >= -200
+    invariant max(best, most_of(descent, trips, now)) == most_points(descent, from, minute)
+
     earlier = replace(edit trips, [])
     now += 1
-    for start in earlier {
-      for choice in choices(descent, start) {
+    spec ended = best
+    for done, start in earlier {
+      invariant every trip in trips { trip.outbox is none }
+      invariant best >= -200
+      invariant max(best, most_of(descent, trips, now))
+        == max(ended, most_of(descent, earlier[..done], now - 1))
+
+      options = choices(descent, start)
+      spec so_far = max(best, most_of(descent, trips, now))
+      spec outcomes = options.map(choice => descent.next(start, choice.outbox, now - 1))
+      prove most_of(descent, outcomes, now) == most_points(descent, start, now - 1)
+      for tried, choice in options {
+        invariant every trip in trips { trip.outbox is none }
+        invariant best >= -200
+        invariant max(best, most_of(descent, trips, now))
+          == max(so_far, most_of(descent, outcomes[..tried], now))
+
         var trip = choice
         trip.advance(descent.canyon, descent.river, now)
+        prove trip == outcomes[tried]
         if trip.stage == :descending {
           trips.push_unique(trip)
         } else {
@@ -38,11 +83,27 @@ fn choices(descent: Descent, silent: Trip) -> List<Trip> {
 }
 
 pub fn best_possible(day: Day) -> Int {
+  claim result
+    == day.descents.sum(descent => most_points(descent, Trip.new(descent.trip.pace), setting_off))
+
   day.descents.sum(descent => best_points(descent, Trip.new(descent.trip.pace), setting_off))
+}
+
+// Says that some messages would have completed the trip, from the last minute that the group began
+// with orders to go on.
+spec fn could_have_finished(descent: Descent) -> Bool {
+  index = descent.steps.find_last_where(step => step.before.orders == :go_on) else return false
+  most_points(descent, descent.steps[index].before, setting_off + index) == 100
 }
 
 // Returns a line on how a trip went, or none if it hasn't ended.
 pub fn verdict(descent: Descent) -> Text? {
+  claim (result is none) == (descent.trip.stage == :descending)
+  claim if result is some(line) {
+    line.starts_with("A good call")
+      == (descent.trip.stage == :climbed_out and not could_have_finished(descent))
+  }
+
   match descent.trip.stage {
     :descending => none
     :completed => closest_call(descent)
@@ -65,6 +126,8 @@ fn closest_call(descent: Descent) -> Text {
 }
 
 fn had_they_gone_on(descent: Descent) -> Text {
+  claim result.starts_with("A good call") == not could_have_finished(descent)
+
   // This is the step in which the group first heard the LEAVE that it obeyed.
   index = descent.steps.find_last_where(step => step.before.orders == :go_on)
     else panic("every trip starts with orders to go on")
@@ -73,6 +136,9 @@ fn had_they_gone_on(descent: Descent) -> Text {
 
   var hurried = copy undecided, now = start
   while hurried.stage == :descending {
+    invariant most_points(descent, hurried.without_message(), now)
+      <= most_points(descent, undecided, start)
+
     hurried.send(:go_on)
     now += 1
     hurried.advance(descent.canyon, descent.river, now)

@@ -86,8 +86,43 @@ pub spec fn Trip.most_minutes_left(self) -> Int {
   (canyon_length - @cell) * (@pace + 8) - @minutes_in_cell
 }
 
+// Returns the trip after the minute that ends at `now`, if `message` is what the base is sending.
+// Its outbox is left empty, since claims about all the ways to play choose a message each minute.
+pub spec fn Trip.after_minute(
+  self,
+  message: Message?,
+  canyon: Canyon,
+  river: River,
+  now: Int,
+) -> Trip {
+  claim if @stage == :descending { result.most_minutes_left() < @most_minutes_left() }
+  claim result.outbox is none
+
+  if @stage != :descending { return Trip { ..self, outbox: none } }
+
+  heard: Message? = if canyon.contact_points.has(@cell) { message } else { none }
+  orders = heard else @orders
+  has_heard = @has_heard or heard is not none
+  waits = canyon.contact_points.has(@cell) and not has_heard and orders == :go_on
+  moves = @minutes_in_cell + 1 >= if waits { @pace + 8 } else { @pace }
+  cell = if moves { @cell + 1 } else { @cell }
+  stage: Stage = if cell == canyon_length {
+    :completed
+  } else if orders == :leave and canyon.exits.has(cell) {
+    :climbed_out
+  } else if river.has_flood(cell, now) {
+    :stranded
+  } else {
+    :descending
+  }
+
+  minutes_in_cell = if moves { 0 } else { @minutes_in_cell + 1 }
+  Trip { pace: @pace, stage, cell, minutes_in_cell, orders, has_heard: has_heard and not moves }
+}
+
 // Plays the minute that ends at `now`.
 pub fn Trip.advance(edit self, canyon: Canyon, river: River, now: Minute) {
+  claim @without_message() == (old self).after_minute(old @outbox, canyon, river, now)
   claim if old @stage != :descending { self == old self }
 
   // A message is heard at a contact point, and waits everywhere else.
