@@ -1,5 +1,6 @@
 // A game: five days, each with its own kind of weather.
 import random
+import ./care
 import ./day { Day, Lane }
 import ./dealer
 import ./trip { Message }
@@ -56,7 +57,8 @@ table floods(weekday: Weekday) -> (Int, Int) {
 }
 
 fn deal(seed: Int, weekday: Weekday) -> Day {
-  claim dealer.is_fair(result) and result.points() == 0 and result.is_at_start()
+  claim result.is_at_start() and dealer.is_fair(result) and result.points() == 0
+  claim care.is_enough(result)
 
   var rng = random.stream(seed, Int(weekday))
   (fewest, most) = floods(weekday)
@@ -71,10 +73,16 @@ pub type Week {
   pub readonly past: List<Day>,
 }
   claim @past.size == Int(@weekday)
+  claim care.is_enough(@today)
+
+  // A group is never stranded unless the base was careless with it.
+  claim every descent in @today.descents {
+    if descent.trip.stage == :stranded { not care.was_careful(descent) }
+  }
 
 pub fn Week.new(seed: Int) -> Week {
-  claim dealer.is_fair(result.today)
-  claim result.weekday == :monday and result.score() == 0 and result.today.is_at_start()
+  claim result.today.is_at_start() and dealer.is_fair(result.today)
+  claim result.weekday == :monday and result.score() == 0
 
   Week { seed, weekday: :monday, today: deal(seed, :monday), past: [] }
 }
@@ -85,6 +93,7 @@ pub fn Week.send(edit self, lane: Lane, message: Message) {
   claim @score() == (old self).score()
 
   @today.send(lane, message)
+  proof care.is_enough_after_sending(old @today, @today, lane, message)
 }
 
 pub fn Week.advance(edit self) {
@@ -95,6 +104,7 @@ pub fn Week.advance(edit self) {
   claim @score() == (old self).score() + @today.points_since(old @today)
 
   @today.advance()
+  proof care.is_enough_after_minute(old @today, @today)
 }
 
 pub fn Week.score(self) -> Int { @past.sum(day => day.points()) + @today.points() }
@@ -102,7 +112,7 @@ pub fn Week.score(self) -> Int { @past.sum(day => day.points()) + @today.points(
 // Returns false, and does nothing, if today isn't over or is the last day.
 pub fn Week.start_next_day(edit self) -> Bool {
   claim result == ((old @today).is_over() and old @weekday != :friday)
-  claim if result { dealer.is_fair(@today) and @today.is_at_start() } else { self == old self }
+  claim if result { @today.is_at_start() and dealer.is_fair(@today) } else { self == old self }
 
   // A day that's over is kept just as it ended, and only once.
   claim if result { @past == old @past + [old @today] }
