@@ -1,6 +1,8 @@
-import ./fixtures { Burst, day_with, seven_falls_with }
+import ./fixtures { Burst, day_with, dealt, seven_falls_with }
 import ./lane
+import ./pictures { shows_warning_above }
 import ./trip { Message }
+import ./week { Weekday }
 
 const showers = Outlook { storms: 5, heaviest_rain: 80, ground: (20, 55), failing_gauges: 3 }
 
@@ -29,20 +31,8 @@ test "a warning lasts until its water has gone by" {
   expect [99, 100, 128, 129].map(now => shows_warning(river, 11, now)) == [false, true, true, false]
 }
 
-// Judges by the picture alone: is there a yellow or red bar above the group or to its left?
 fn looks_dangerous(descent: Descent, now: Minute) -> Bool {
-  frame = lane.draw(descent, 1, now, false)
-  group = frame.text().lines()[4].char_list().find('@') else panic("the group isn't drawn")
-  for runs in frame.runs()[1..4] {
-    var column = 0
-    for run in runs {
-      is_bar = run.text.chars.any(char => char is '▁'..='█')
-      if is_bar and run.style.color is :yellow | :red and column <= group { return true }
-      column += run.text.char_count()
-    }
-  }
-
-  false
+  shows_warning_above(lane.draw(descent, 1, now, false), 4)
 }
 
 test "a player who heeds the colors strands nobody, however they dawdle" (seed: Int, delay: u8) {
@@ -104,6 +94,17 @@ test "a day is fair just if heeding the colors is safe, with any changes of mind
   day = seven_falls_with([shower, flood])
   var seen = List<(Minute, Trip)>()
   expect is_fair(day) == not can_strand(day.descents[2], day.now, edit seen)
+}
+
+test "on every day of the week, no way of heeding the colors strands a group" (
+  seed: Int,
+  weekday: Weekday,
+  lane_index: day.Lane,
+) {
+  set_time_limit(120s)
+  day = dealt(seed, weekday)
+  var seen = List<(Minute, Trip)>()
+  expect not can_strand(day.descents[lane_index], day.now, edit seen)
 }
 
 test "a player who says nothing strands as many groups as the dealer meant" {

@@ -1,9 +1,10 @@
-// Made-up weather for the tests.
+// Weather for the tests, most of it made up.
 import ./day { Day }
 import ./island { Canyon, Stream, canyons }
 import ./river { Catchment, River }
 import ./slope { Minute, Rain, Sample, Wetness }
 import ./weather { Weather }
+import ./week { Week, Weekday }
 
 // Steady rain on one of a canyon's three slopes, from a minute until just before another.
 pub data Burst { slope: Int, from: Minute, until: Minute, rain: Rain, wetness: Wetness = 100 }
@@ -57,6 +58,16 @@ pub fn leaving_seven_falls(now: Minute) -> Day {
   day.send(2, :leave)
   while day.now < now { day.advance() }
   day
+}
+
+// Returns a day just as the game deals it.
+pub fn dealt(seed: Int, weekday: Weekday) -> Day {
+  var week = Week.new(seed)
+  while week.weekday != weekday {
+    if not week.start_next_day() { week.advance() }
+  }
+
+  week.today
 }
 
 pub fn at(hour: Int, minute: Int) -> Minute { (hour - 7) * 60 + minute }

@@ -1,3 +1,4 @@
+import ./pictures { shows_warning_above }
 import ./week
 
 const up = "\x1b[A"
@@ -102,6 +103,33 @@ test "a week runs from Monday morning to the results, and then another can begin
   expect player.screen().contains("their money back")
   player.press("\r")
   expect player.screen().contains("Day 1 of 5    Score 0") and player.app.week.seed == 2
+}
+
+// Returns the keys with which to answer each call that's on the screen, by its colors alone.
+fn Player.careful_answers(edit self) -> Text {
+  frame = @session.render((edit provider) => with ui.View = edit provider { show(edit @app) })
+  lines = frame.text().lines()
+  var keys = ""
+  for row, line in lines {
+    if not line.contains("ON THE RADIO") { continue }
+    number = lines[row - 4].words().get(1) else panic("a lane's title has its number")
+    keys.add(if shows_warning_above(frame, row) { "{number}l" } else { "{number}c" })
+  }
+
+  keys
+}
+
+test "a week that's played by the colors on the screen strands nobody, and has full trips" {
+  set_time_limit(120s)
+  var player = Player { app: App.new(each(1, 42)), session: ui.Session.new((80, 24)) }
+  while player.app.screen != :results {
+    player.press(if player.app.screen == :watching { player.careful_answers() } else { "\r" })
+    player.session.advance(1s)
+  }
+
+  results = player.screen()
+  expect results.count("completed") + results.count("called out") == 15
+  expect results.contains("completed") and results.contains("called out")
 }
 
 test "the evening's replay winds through the day, and changes nothing" {
