@@ -3,6 +3,7 @@
 // A column is a minute of the water's travel, so rain that's drawn in one column reaches the canyon
 // together, and passes the cell that's drawn below it.
 import extra/tui { Color, Frame, Style }
+import ./care
 import ./day { Descent }
 import ./gauges { Severity }
 import ./island { Canyon, canyon_length }
@@ -116,10 +117,20 @@ fn draw_readings(edit frame: Frame, catchment: Catchment, row: Int, now: Minute)
   })
 }
 
+// Returns the report that a column's bar stands for.
+fn reading_in_column(catchment: Catchment, column: Int, now: Minute) -> Sample? {
+  // Above a cell that the stream feeds, that's the rain whose water is passing the cell.
+  spec cell = column - canyon_left
+  claim if catchment.stream.joins_at <= cell <= canyon_length {
+    (result else Sample { rain: 0, wetness: 0 }) == river.weather_behind(catchment, cell, now)
+  }
+
+  gauges.reading(catchment, now - (column - source_column(catchment)), now)
+}
+
 fn draw_rain(edit frame: Frame, catchment: Catchment, row: Int, now: Minute) {
-  source = source_column(catchment)
-  for column in source..width {
-    match gauges.reading(catchment, now - (column - source), now) {
+  for column in source_column(catchment)..width {
+    match reading_in_column(catchment, column, now) {
       none => frame.put(column, row, "?", faint)
       some(sample) if sample.rain > 0 => {
         frame.put(column, row, bars[min(sample.rain / 10, bars.size - 1)], rain_style(sample))

@@ -1,6 +1,7 @@
 import ./day { Day, Group }
-import ./fixtures { Burst, at, calm_weather, day_with, leaving_seven_falls, morning_flood }
-import ./week
+import ./fixtures { Burst, at, calm_weather, day_with, dealt, leaving_seven_falls, morning_flood }
+import ./pictures { cells }
+import ./week { Weekday }
 
 fn Day.run_until(edit self, minute: Minute) {
   while @now < minute { @advance() }
@@ -36,6 +37,60 @@ test "rain is drawn right above the cell that its water is passing" {
   cell = each(22, 30, 36)
   while not day.descents[0].river.is_flooded(cell, day.now) { day.advance() }
   expect fern_gorge(day).lines()[1 + slope].char_list().find('█') == canyon_left + cell
+}
+
+// Returns the bar that a minute's weather should have, as the guide explains it.
+fn bar_for(sample: Sample) -> (Char, Color)? {
+  if sample.rain == 0 { return none }
+  color: Color = match sample.rain * sample.wetness / 100 {
+    0..=19 => :cyan
+    20..=39 => :yellow
+    else => :red
+  }
+
+  ("▁▂▃▄▅▆▇███".char_list()[sample.rain / 10], color)
+}
+
+test "in every canyon and any weather, each bar stands where its water is" (
+  seed: Int,
+  weekday: Weekday,
+  minutes: u8,
+) {
+  set_time_limit(120s)
+  day = dealt(seed, weekday)
+  now = day.now + (Int(minutes) + seed.floor_mod(7) * 30) % 220
+  for descent in day.descents {
+    rows = draw(descent, 1, now, false).runs().map(runs => cells(runs))
+
+    // The group hasn't moved, so it marks the top of the canyon.
+    top = rows[4].find_where(((char, _)) => char == '@') else panic("the group isn't drawn")
+    for index, catchment in descent.river.catchments {
+      row = rows[1 + index]
+      source = top + catchment.stream.joins_at - catchment.stream.length
+      died_at = catchment.gauge_fails_at else (now + 1)
+      expect row[source - 1].0 == if died_at <= now { '✕' } else { '▲' }
+      for age, drawn in row[source..] {
+        is_unreported = now - age >= died_at and age < now % 10
+        bar: (Char, Color)? = if drawn.0 is '▁'..='█' { drawn } else { none }
+        expect (drawn.0 == '?') == is_unreported
+        expect bar == if is_unreported { none } else { bar_for(catchment.samples[now - age]) }
+      }
+    }
+  }
+}
+
+test "a group is drawn on an R just where it can hear, and on an E just at an exit" {
+  lane = each(0..3)
+  var day = day_with([])
+  map = row_of(draw(day.descents[lane], 1, day.now, true), canyon_row).char_list()
+  while day.descents[lane].trip.stage == :descending {
+    row = row_of(draw(day.descents[lane], 1, day.now, true), canyon_row).char_list()
+    mark = map[row.find('@') else panic("the group isn't drawn")]
+    expect (mark == 'E') == day.descents[lane].canyon.exits.has(day.descents[lane].trip.cell)
+    day.send(lane, :go_on)
+    day.advance()
+    expect (mark == 'R') == (day.descents[lane].trip.outbox is none)
+  }
 }
 
 test "rain that hasn't been reported isn't drawn" {
@@ -146,4 +201,19 @@ test "wherever and whenever a group is called out, it climbs out in the minutes 
   }
 
   expect day.descents[lane].trip.stage == :climbed_out and promised == [day.now]
+}
+
+test "the minutes shown to the next radio, to the end of a wait and to the finish are right" {
+  lane = each(0..3)
+  group = each(Group.all)
+  var day = Day.new(calm_weather(), [group, group, group]), shown = List<(Text, Int)>()
+  while day.descents[lane].trip.stage == :descending {
+    words = status_line(day.descents[lane]).0.words().map(word => "{word}")
+    shown.push((words[0], words.filter_map(word => word.to_int())[0]))
+    day.advance()
+  }
+
+  for stretch in shown.chunks_by(status => status.0) {
+    for index, (_, minutes) in stretch { expect minutes == stretch.size - index }
+  }
 }

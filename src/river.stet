@@ -25,7 +25,7 @@ pub fn River.flow(self, cell: Cell, now: Minute) -> Int {
 
 // Returns the weather upstream of a cell, from just long enough ago for its water to be passing
 // now. Rain that fell in the last 15 minutes doesn't count.
-spec fn weather_behind(catchment: Catchment, cell: Int, now: Int) -> Sample {
+pub spec fn weather_behind(catchment: Catchment, cell: Int, now: Int) -> Sample {
   below_junction = cell - catchment.stream.joins_at
   fell_at = now - catchment.stream.length - below_junction
   is_upstream = below_junction >= 0
