@@ -25,6 +25,16 @@ test "before Monday's groups go in, q quits at once" {
   expect main() == 0
 }
 
+test "--seed chooses the week" {
+  run_as_written()
+  seed = each(0..6)
+  Env.arguments = ["--seed", "{seed}"]
+  Stdin.after(1s, "\r\r")
+  Stdin.after(2s, "q")
+  expect main() == 0
+  expect Stdout.out.contains("from the {App.new(seed).week.today.wind.name}")
+}
+
 test "Ctrl-C isn't a success" {
   run_as_written()
   Stdin.after(1s, each("\x03", "\r\r\rq\x03"))

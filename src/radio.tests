@@ -1,4 +1,6 @@
-import ./fixtures { at, calm_weather, day_with, leaving_seven_falls, morning_flood }
+import ./fixtures { at, calm_weather, day_with, dealt, leaving_seven_falls, morning_flood }
+import ./slope { Sample }
+import ./week { Weekday }
 
 fn about_maya(take day: Day) -> List<Text> {
   while not day.is_over() { day.advance() }
@@ -69,4 +71,26 @@ test "once the group has crossed that contact point, CONTINUE isn't heard" {
     "{at(9, 5)} Maya: Copy, we'll take the next exit.",
     "{at(9, 32)} Maya's group has climbed out of Seven Falls.",
   ]
+}
+
+test "the log gives away nothing that's yet to happen" (seed: Int, weekday: Weekday, minutes: u8) {
+  set_time_limit(120s)
+  var day = dealt(seed, weekday), weather = calm_weather()
+  now = day.now + minutes / 2
+  for lane, descent in day.descents {
+    weather.rivers[lane] = descent.river
+    for edit catchment in weather.rivers[lane].catchments {
+      for edit sample in catchment.samples[now + 1..] { sample = Sample { rain: 99, wetness: 100 } }
+      if not gauges.has_failed(catchment, now) { catchment.gauge_fails_at = now + 1 }
+    }
+  }
+
+  [first, second, third] = day.descents
+  var changed = Day.new(weather, [first.group, second.group, third.group])
+  while day.now < now {
+    day.advance()
+    changed.advance()
+  }
+
+  expect log(changed) == log(day)
 }
