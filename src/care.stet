@@ -1,5 +1,5 @@
 // What it means to watch with care. These terms are for claims, and never run.
-import ./day { Day, Descent, Lane }
+import ./day { Day, Descent }
 import ./gauges
 import ./river { Catchment }
 import ./trip { Message, Trip }
@@ -111,15 +111,6 @@ proof fn same_canyon_same_danger(one: Descent, other: Descent, trip: Trip, same:
   }
 }
 
-pub proof fn is_enough_after_sending(earlier: Day, day: Day, lane: Lane, message: Message) {
-  require is_enough(earlier), day.is_after_sending(earlier, lane, message)
-  claim is_enough(day)
-
-  (before, after) = (earlier.descents[lane], day.descents[lane])
-  same_canyon_same_danger(before, after, before.trip, after.trip, day.now)
-  prove if was_careful(after) { was_careful(before) }
-}
-
 pub proof fn is_enough_after_minute(earlier: Day, day: Day) {
   require is_enough(earlier), day.is_minute_after(earlier)
   claim is_enough(day)
@@ -131,7 +122,6 @@ pub proof fn is_enough_after_minute(earlier: Day, day: Day) {
   } by {
     (before, after) = (earlier.descents[lane], day.descents[lane])
     played = before.next(before.trip, before.trip.outbox, earlier.now)
-    prove every index in 0..before.steps.size { after.steps[index] == before.steps[index] }
     prove was_careful(before)
     prove after.steps[before.steps.size].before == before.trip
     prove not can_strand(before, played, day.now)

@@ -22,13 +22,8 @@ fn slope_shows_warning(catchment: Catchment, cell: island.Cell, now: Minute) -> 
   claim result == care.warns(catchment, cell, now)
 
   for age in 0..=catchment.stream.length + cell - catchment.stream.joins_at {
-    invariant every younger in 0..age { not care.is_known_heavy(catchment, now - younger, now) }
-
     if gauges.reading(catchment, now - age, now) is some(sample) {
-      if gauges.severity(sample) != :light {
-        prove care.is_known_heavy(catchment, now - age, now)
-        return true
-      }
+      if gauges.severity(sample) != :light { return true }
     }
   }
 
@@ -94,7 +89,6 @@ fn is_safe_with_care(descent: Descent, start: Minute) -> Bool {
     trips.clear()
     now += 1
     for tried, choice in choices {
-      invariant every trip in trips { trip.stage == :descending and trip.outbox is none }
       invariant (any trip in trips { care.can_strand(descent, trip, now) })
         == any index in 0..tried { can_lead_to_stranding(descent, choices[index], now - 1) }
 

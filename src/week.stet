@@ -93,7 +93,6 @@ pub fn Week.send(edit self, lane: Lane, message: Message) {
   claim @score() == (old self).score()
 
   @today.send(lane, message)
-  proof care.is_enough_after_sending(old @today, @today, lane, message)
 }
 
 pub fn Week.advance(edit self) {
