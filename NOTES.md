@@ -9,13 +9,17 @@
   first hears LEAVE, so "On the radio, about to move" only follows a CONTINUE.
 - "No warning on show" is taken to mean as the group hears the CONTINUE. One that was sent ahead, and
   is left to arrive after a warning has appeared, isn't careful.
+- "Could still have finished" is judged from when the group heard the LEAVE that it obeyed. So a call
+  is praised even if quicker answers earlier in the day would have saved the trip.
 
 ## Rules that must always hold
-1. Every flood comes from rain that fell upstream, and the water takes time to get there.
+1. Every flood comes from rain that ran off upstream, and the water takes time to get there. Enough
+   runoff always makes one.
 2. A working gauge has shown me that rain before the water reaches my group.
-3. The same rain never sheds less water from wetter ground.
+3. Rain wets the ground, and the same rain never sheds less water from wetter ground.
 4. My message arrives only at a marked contact point, and it does arrive at the next one.
 5. A group climbs out only if I told it to, and then at the first exit. Only a flood strands it.
+   Otherwise it keeps going, and finishes.
 6. A completed trip earns points, a stranded group loses them, and each trip counts once.
 7. I'm never dealt a day on which careful watching couldn't get everyone out. That includes taking a
    LEAVE back at a later contact point, with no warning on show.

@@ -34,26 +34,53 @@ It needs a color terminal of at least 80 by 24.
 | Enter, ?, q | Go on, read the guide, quit (which asks first during a week) |
 
 ## What's proved
-- A flood is made of rain that fell upstream at least 15 minutes earlier.
-- When a group is stranded, the gauges upstream had reported a flood's worth of that rain at least
-  five minutes before, whichever of them had failed. A report is never wrong or early.
-- The same rain never sheds less water from wetter ground.
-- A group hears a message only at a contact point, and one that's waiting is heard at the next. A
-  message goes to one group alone.
+Each of these holds whenever the game gives an answer. That it never crashes or hangs is only tested.
+
+**The water**
+- A place is flooded exactly when 40 mm/h or more of runoff is passing it. That's the rain that fell
+  upstream, at least 15 minutes earlier, times the wetness of the ground that it fell on.
+- The ground keeps the rain that it doesn't shed, until it's full, and drains slowly. Nothing else
+  wets it. The same rain never sheds less water from wetter ground. That the weather gives each slope
+  its own rain, and each canyon its own slopes, is only tested.
+- When a group is stranded, the gauges upstream had reported a flood's worth of that runoff at least
+  five minutes before, whichever automatic ones had failed. A report is never wrong or early.
+- The report that's chosen for a bar over a canyon, from its stream's junction on, is that of the
+  water passing that very cell. Putting the bar on the screen is only tested.
+
+**The groups**
+- A group hears a message only at a contact point, and one that's waiting is heard at the next.
+- A group crosses each cell at its own pace, and waits only at a contact point, for up to 8 minutes.
+  Every trip ends, and one that's left alone in a canyon that doesn't flood is completed.
 - A group climbs out exactly when it's at an exit and the last thing it heard was LEAVE. Short of
   that or the finish, it's stranded exactly when its place in the canyon is flooded.
 - The countdown to an exit is exact, unless the group hears CONTINUE or a flood catches it. That
   it's on show all the way is only tested.
-- A completed trip is worth 100, a stranding -200, and a climb out from 0 to 99. A trip that has
-  ended stays as it is, and starting a new day doesn't change the score.
+
+**The game**
+- On any day of any week, a group that you've handled with care is never stranded. Only two things
+  are careless: letting a group hear CONTINUE, or letting its wait for an answer run out, while a
+  gauge has reported half a flood or more that's level with the group or behind it. That this is just
+  when there's a yellow or red bar above it or to its left is only tested.
+- The verdict is "A good call" exactly when the group climbed out, and no messages or waits could
+  have finished the trip from the minute that it heard the LEAVE that it obeyed. A day's "possible"
+  score is the most that any messages could have earned. The rest of a verdict, including its time,
+  is only tested.
+- A completed trip is worth 100, a stranding -200, and a climb out from 0 to 99. It's added to the
+  score once, in the minute that it ends, and the score is kept until the week's results.
+- A message goes to the chosen group alone, and changes nothing else. A tick of the clock plays one
+  minute in each canyon. Neither happens behind the guide or the question before quitting, and the
+  clock doesn't tick while it's paused. The evening comes just when the last trip has ended. Which key
+  does what, and how often the clock ticks, are only tested.
 
 ## What's checked as it runs
-Before a day is dealt, the game plays it in every careful way, and deals another if any of those
-strands a group. Careful means never letting a group go on from a contact point while there's a
-yellow or red bar above it or to its left. A careful player may take a LEAVE back when there's none.
-That check itself is only tested, and so is how soon a day that passes it turns up.
+Care is enough only because every day is checked before it's dealt: the game searches for a careful
+way to strand a group, and deals another day if there is one. That check is proved to pass exactly
+the days that have none. That such a day turns up, and how soon, is only tested.
 
 ## What's only tested
-Making the weather, how the ground soaks and dries, that enough runoff does make a flood, the rest of
-the groups' timing, adding up the score, the log, the evening's verdicts, the keys, and everything
-that's drawn, including that the bars match the gauges' reports.
+Besides what's named above: making the weather, how many groups a silent base would lose, the log,
+the replay, that q asks first, and everything that's drawn. That includes that the screen gives away
+no rain that's yet to fall, and doesn't draw a canyon's real water until its trip has ended.
+
+The tests read every bar in all three canyons, on samples of the week's five kinds of day, and play
+such days by the colors alone.

@@ -30,6 +30,7 @@ fn slope_shows_warning(catchment: Catchment, cell: island.Cell, now: Minute) -> 
   false
 }
 
+// Says that the trip is under way, and that no message will be left over after this minute.
 spec fn is_heard_at_once(descent: Descent, choice: Trip) -> Bool {
   choice.stage == :descending
     and (choice.outbox is none or descent.canyon.contact_points.has(choice.cell))
@@ -48,6 +49,7 @@ fn careful_choices(descent: Descent, trip: Trip, now: Minute) -> List<Trip> {
   claim care.can_strand(descent, trip, now)
     == any choice in result { can_lead_to_stranding(descent, choice, now) }
 
+  // Without a warning, LEAVE is careful too. It isn't tried, since CONTINUE runs all of its risks.
   spec called_out = descent.next(trip, :leave, now)
   spec sent_on = descent.next(trip, :go_on, now)
   prove if care.can_strand(descent, called_out, now + 1) {

@@ -78,7 +78,7 @@ pub spec fn showed_flood(river: River, cell: Int, now: Int) -> Bool {
     >= 40
 }
 
-// Every flood that's shown does come, too.
+// This goes both ways, so a flood that's shown does come.
 pub proof fn every_flood_is_shown_first(river: River, cell: Cell, now: Minute) {
   claim river.has_flood(cell, now) == showed_flood(river, cell, now)
 }
