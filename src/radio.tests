@@ -1,4 +1,4 @@
-import ./fixtures { at, calm_weather, day_with, dealt, leaving_seven_falls, morning_flood }
+import ./fixtures { Burst, at, calm_weather, day_with, dealt, leaving_seven_falls, morning_flood }
 import ./slope { Sample }
 import ./week { Weekday }
 
@@ -32,6 +32,14 @@ test "a message that's heard in the last minute is still acknowledged" {
   while day.now < 79 { day.advance() }
   day.send(0, each(:go_on, :leave))
   expect about_maya(day)[1].starts_with("80 Maya: Copy")
+}
+
+test "a guide who calls describes the water that's passing in that very minute" {
+  (rain, words) = each((4, "clear."), (5, "up a little."), (19, "up a little."), (20, "and loud."))
+
+  // Maya calls at minute 68, from 22 minutes below The Piton.
+  day = day_with([Burst { slope: 2, from: 46, until: 47, rain }])
+  expect about_maya(day)[0].ends_with(words)
 }
 
 test "a gauge's failure is logged when it happens" {
