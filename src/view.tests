@@ -294,3 +294,13 @@ fn check_quitting(app: App, presses: [u8]) {
     expect player.screen().contains(question) == (asked_from is not none)
   }
 }
+
+test "the first minute of a call is as slow as the rest" {
+  var player = Player.new()
+  player.press(each("f", ""))
+  while not player.screen().contains("ON THE RADIO") { player.wait(100ms) }
+  player.wait(800ms)
+  expect player.screen().contains("Monday 08:06")
+  player.wait(100ms)
+  expect player.screen().contains("Monday 08:07")
+}
