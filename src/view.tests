@@ -1,3 +1,5 @@
+import random
+import ./day { clock_time }
 import ./pictures { shows_warning_above }
 import ./week
 
@@ -303,4 +305,42 @@ test "the first minute of a call is as slow as the rest" {
   expect player.screen().contains("Monday 08:06")
   player.wait(100ms)
   expect player.screen().contains("Monday 08:07")
+}
+
+// Returns how long the screen takes to show another minute.
+fn Player.time_minute(edit self) -> Duration {
+  start = @app.week.today.now
+  var waited = 0ms
+  while @screen().contains("Monday {clock_time(start)}") and waited < 2s {
+    @session.advance(100ms)
+    waited += 100ms
+  }
+
+  waited
+}
+
+// Returns how long a minute should last, going by what's on the screen.
+fn length_shown(screen: Str) -> Duration {
+  lines = screen.lines()
+  for row, line in lines {
+    if line.contains("ON THE RADIO") and not lines[row + 1].contains("sent") { return 900ms }
+  }
+
+  if screen.contains("»»") { 100ms } else { 400ms }
+}
+
+test "each minute lasts as long as the screen calls for, whatever came before it" (seed: Int) {
+  set_time_limit(120s)
+  changes = ["f", "1c", "2c", "3c", "2l"]
+  breaks = ["  ", "??", "qn"]
+  var player = Player.new(), rng = random.new(seed)
+  for _ in 0..60 {
+    before = length_shown(player.screen())
+    if rng.below(4) == 0 { player.press(changes[rng.below(changes.size)]) }
+    if rng.below(8) == 0 { player.press(breaks[rng.below(breaks.size)]) }
+
+    // A minute in which a key changes the speed may run at either.
+    after = length_shown(player.screen())
+    expect [before, after].has(player.time_minute())
+  }
 }
