@@ -97,7 +97,10 @@ fn watch(edit app: App) {
   if is_letter('l') { app.send(:leave) }
   if is_letter('f') { app.toggle_fast() }
   if ui.is_pressed(:char(' ')) { app.toggle_pause() }
-  if not app.is_paused and ui.every("minute", app.minute_length()) { app.tick() }
+
+  // Each minute has a timer of its own, since one that's running can't be made longer.
+  timer = "minute {app.week.today.now}"
+  if not app.is_paused and ui.every(timer, app.minute_length()) { app.tick() }
 }
 
 fn replay(edit app: App) {
