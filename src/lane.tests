@@ -217,3 +217,11 @@ test "the minutes shown to the next radio, to the end of a wait and to the finis
     for index, (_, minutes) in stretch { expect minutes == stretch.size - index }
   }
 }
+
+test "a lane says that CONTINUE can't reach a group that will have climbed out first" {
+  (sent, line) =
+    each((at(9, 27), "CONTINUE sent, not heard yet"), (at(9, 28), "CONTINUE can't reach them"))
+  var day = leaving_seven_falls(sent)
+  day.send(2, :go_on)
+  expect seven_falls(day).contains(line)
+}
