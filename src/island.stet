@@ -27,6 +27,8 @@ pub spec fn Canyon.has_exits_in_order(self) -> Bool {
   @exits.is_sorted() and not @exits.has(canyon_length)
 }
 
+pub spec fn Canyon.has_no_contact_at_mouth(self) -> Bool { not @contact_points.has(canyon_length) }
+
 pub fn Stream.feeds(self, cell: Cell) -> Bool { @joins_at <= cell }
 
 // Returns the minutes that water takes from this stream's slope to a cell that it feeds.
@@ -66,4 +68,6 @@ pub const canyons: [Canyon; 3] = [
   },
 ]
 
-claim every canyon in canyons { canyon.has_exits_in_order() }
+claim every canyon in canyons {
+  canyon.has_exits_in_order() and canyon.has_no_contact_at_mouth()
+}

@@ -191,7 +191,7 @@ fn whats_next(descent: Descent) -> Text {
 fn message_line(descent: Descent) -> (Text, Style) {
   trip = descent.trip
   if trip.stage != :descending { return ("", faint) }
-  can_arrive = descent.canyon.contact_points.any(point => point >= trip.cell)
+  can_arrive = trip.can_be_reached(descent.canyon)
   match trip.outbox {
     some(message) if can_arrive => ("{message.word} sent, not heard yet", Style { color: :yellow })
     some(message) => ("{message.word} can't reach them", Style { color: :red })

@@ -225,3 +225,25 @@ test "a lane says that CONTINUE can't reach a group that will have climbed out f
   day.send(2, :go_on)
   expect seven_falls(day).contains(line)
 }
+
+test "whenever a message is sent, it's shown as on its way just if it will be heard" {
+  lane = each(0..3)
+  message = each(trip.Message.all)
+  var day = day_with([])
+  called_out_from = each(day.descents[lane].canyon.contact_points + [canyon_length])
+  while day.descents[lane].trip.stage == :descending {
+    var descent = copy day.descents[lane]
+    descent.trip.send(message)
+    expected = if descent.left_alone(day.now).0.outbox is none {
+      "sent, not heard yet"
+    } else if message == :leave and descent.trip.orders == :leave {
+      "heard"  // A second LEAVE mustn't make it look as if the first was lost.
+    } else {
+      "can't reach them"
+    }
+
+    expect message_line(descent).0 == "{message.word} {expected}"
+    if descent.trip.cell == called_out_from { day.send(lane, :leave) }
+    day.advance()
+  }
+}

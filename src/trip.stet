@@ -56,6 +56,11 @@ pub fn Trip.is_in_contact(self, canyon: Canyon) -> Bool {
   @stage == :descending and canyon.contact_points.has(@cell)
 }
 
+// Returns whether a message that's sent now would be heard, if no flood came first.
+pub fn Trip.can_be_reached(self, canyon: Canyon) -> Bool {
+  @stage == :descending and canyon.contact_points.any(point => point >= @cell)
+}
+
 // A group that's making for an exit is still in contact as it passes, but doesn't stop or call.
 pub fn Trip.is_waiting_for_word(self, canyon: Canyon) -> Bool {
   @is_in_contact(canyon) and not @has_heard and @orders != :leave
@@ -130,6 +135,16 @@ pub fn Trip.advance(edit self, canyon: Canyon, river: River, now: Minute) {
     @orders == (old @outbox else old @orders) and @outbox is none
   } else {
     @orders == old @orders and @outbox == old @outbox
+  }
+
+  // A group that can be reached stays so until it's in contact, or a flood catches it. One that
+  // can't is never in contact again.
+  spec was_reachable = (old self).can_be_reached(canyon)
+  spec was_in_contact = (old self).is_in_contact(canyon)
+  spec was_out_already = old @orders == :leave and canyon.exits.has(old @cell)
+  claim if not was_reachable { not was_in_contact and not @can_be_reached(canyon) }
+  claim if was_reachable and not was_out_already and canyon.has_no_contact_at_mouth() {
+    was_in_contact or @can_be_reached(canyon) or @stage == :stranded
   }
 
   // The group can't skip a contact point or an exit.
