@@ -29,6 +29,8 @@
 
 ## Other rules
 - A message waits at the base until its group is at a contact point. A later one replaces it.
+- A message is shown as unable to reach its group if the group will finish or climb out before it's
+  next in contact. But a second LEAVE that can't arrive leaves "LEAVE heard" on show.
 - A group waits up to 8 extra minutes at a contact point, and then goes on by itself. Hearing either
   message ends that wait. CONTINUE takes back a LEAVE if the group hears it before the exit.
 - A group whose last heard message is LEAVE crosses a contact point at its own pace, and makes no

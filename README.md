@@ -49,6 +49,8 @@ Each of these holds whenever the game gives an answer. That it never crashes or 
 
 **The groups**
 - A group hears a message only at a contact point, and one that's waiting is heard at the next.
+  The game knows exactly whether a group will be in contact again, unless a flood catches it first.
+  Showing that as "can't reach them" is only tested.
 - A group crosses each cell at its own pace, and waits only at a contact point, for up to 8 minutes.
   Every trip ends, and one that's left alone in a canyon that doesn't flood is completed.
 - A group climbs out exactly when it's at an exit and the last thing it heard was LEAVE. Short of

@@ -192,11 +192,12 @@ fn message_line(descent: Descent) -> (Text, Style) {
   trip = descent.trip
   if trip.stage != :descending { return ("", faint) }
   can_arrive = trip.can_be_reached(descent.canyon)
+  heard = ("{trip.orders.word} heard", Style { color: :green })
   match trip.outbox {
     some(message) if can_arrive => ("{message.word} sent, not heard yet", Style { color: :yellow })
+    some(:leave) if trip.orders == :leave => heard
     some(message) => ("{message.word} can't reach them", Style { color: :red })
-    none if trip.has_heard or trip.orders == :leave =>
-      ("{trip.orders.word} heard", Style { color: :green })
+    none if trip.has_heard or trip.orders == :leave => heard
     none => ("", faint)
   }
 }

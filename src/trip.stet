@@ -58,7 +58,10 @@ pub fn Trip.is_in_contact(self, canyon: Canyon) -> Bool {
 
 // Returns whether a message that's sent now would be heard, if no flood came first.
 pub fn Trip.can_be_reached(self, canyon: Canyon) -> Bool {
-  @stage == :descending and canyon.contact_points.any(point => point >= @cell)
+  @stage == :descending and canyon.contact_points.any(point => {
+    climbs_out_first = @orders == :leave and canyon.exits.any(exit => @cell < exit <= point)
+    point >= @cell and not climbs_out_first
+  })
 }
 
 // A group that's making for an exit is still in contact as it passes, but doesn't stop or call.
