@@ -48,6 +48,7 @@ Each of these holds whenever the game gives an answer. That it never crashes or 
   water passing that very cell. Putting the bar on the screen is only tested.
 
 **The groups**
+- A group starts at the top of its canyon, meaning to go on, and with no message on its way.
 - A group hears a message only at a contact point, and one that's waiting is heard at the next.
   The game knows exactly whether a group will be in contact again, unless a flood catches it first.
   Showing that as "can't reach them" is only tested.
@@ -55,8 +56,8 @@ Each of these holds whenever the game gives an answer. That it never crashes or 
   Every trip ends, and one that's left alone in a canyon that doesn't flood is completed.
 - A group climbs out exactly when it's at an exit and the last thing it heard was LEAVE. Short of
   that or the finish, it's stranded exactly when its place in the canyon is flooded.
-- The countdown to an exit is exact, unless the group hears CONTINUE or a flood catches it. That
-  it's on show all the way is only tested.
+- A group that's making for an exit always has a countdown. It's exact, unless the group hears
+  CONTINUE or a flood catches it. That it's on show all the way is only tested.
 
 **The game**
 - On any day of any week, a group that you've handled with care is never stranded. Only two things

@@ -35,7 +35,14 @@ pub type Trip {
   claim (@stage == :completed) == (@cell == canyon_length)
   claim @minutes_in_cell < @pace + 8
 
-pub fn Trip.new(pace: Pace) -> Trip { Trip { pace } }
+pub fn Trip.new(pace: Pace) -> Trip {
+  // A group starts at the top, and has been told nothing that the player didn't say.
+  claim result.pace == pace and result.stage == :descending
+  claim result.cell == 0 and result.minutes_in_cell == 0
+  claim result.orders == :go_on and result.outbox is none and not result.has_heard
+
+  Trip { pace }
+}
 
 // Sending changes nothing in the canyon, and nothing is sent to a group whose trip has ended.
 pub spec fn Trip.after_sending(self, message: Message) -> Trip {
@@ -82,6 +89,9 @@ pub fn Trip.minutes_to(self, cell: Cell, canyon: Canyon) -> Int {
 
 // Returns the minutes until the group climbs out, or none if it isn't making for an exit.
 pub fn Trip.minutes_to_exit(self, canyon: Canyon) -> Int? {
+  claim (result is not none)
+    == (@stage == :descending and @orders == :leave and any exit in canyon.exits { exit > @cell })
+
   if @stage != :descending or @orders != :leave { return none }
   @minutes_to(try canyon.exits.first_where(exit => exit > @cell), canyon)
 }
