@@ -74,6 +74,8 @@ Each of these holds whenever the game gives an answer. That it never crashes or 
   minute in each canyon. Neither happens behind the guide or the question before quitting, and the
   clock doesn't tick while it's paused. The evening comes just when the last trip has ended. Which key
   does what, and how often the clock ticks, are only tested.
+- Going on leads from each evening to the next morning, and from Friday's to the results. Choosing a
+  group, pausing, changing speed, the guide, the question and the replay all leave the week as it was.
 
 ## What's checked as it runs
 Care is enough only because every day is checked before it's dealt: the game searches for a careful

@@ -26,6 +26,9 @@ pub type App {
   // The replay shows a minute that has been played.
   claim if @screen == :evening { setting_off < @replayed <= @week.today.now }
 
+  // Only these three touch the week, or go to another screen.
+  claim every method except [proceed, send, tick] { @week == old @week and @screen == old @screen }
+
 pub fn App.new(seed: Int) -> App { App { week: Week.new(seed) } }
 
 // Goes on from a screen that's only there to be read.
@@ -33,6 +36,15 @@ pub fn App.proceed(edit self) {
   // A week and its score are kept until its results have been shown.
   claim if old @screen != :results { @week.score() == (old @week).score() }
   claim if old @screen is not :evening | :results { @week == old @week }
+
+  // It always leads on, by one screen and at most one day.
+  claim match old @screen {
+    :title => @screen == :morning and @is_reading_guide
+    :morning | :watching => @screen == :watching
+    :evening if (old @week).weekday == :friday => @screen == :results and @week == old @week
+    :evening => @screen == :morning and @week.past == (old @week).past + [(old @week).today]
+    :results => @screen == :morning and @week.weekday == :monday and @week.score() == 0
+  }
 
   match @screen {
     :title => (@screen, @is_reading_guide) = (:morning, true)
