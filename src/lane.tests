@@ -79,6 +79,35 @@ test "in every canyon and any weather, each bar stands where its water is" (
   }
 }
 
+test "a slope's numbers are those of its latest report" {
+  var descent = copy day_with([]).descents[0]
+  edit piton = descent.river.catchments[2]
+  piton.gauge_fails_at = 75
+  for minute in 60..90 {
+    piton.samples[minute] = Sample { rain: minute, wetness: minute - 50 }
+  }
+
+  (now, latest) = each((74, 74), (75, 74), (79, 74), (80, 80), (89, 80))
+  expect row_of(draw(descent, 1, now, true), 3).starts_with(" The Piton   {latest}  {latest - 50}%")
+}
+
+test "the real water is drawn red just where it's a flood" {
+  (flow, drawn) = each(
+    (19, ('~', Color.cyan)),
+    (20, ('≈', Color.yellow)),
+    (39, ('≈', Color.yellow)),
+    (40, ('≈', Color.red)),
+  )
+
+  // These two meet at cell 10 in minute 100.
+  day = day_with([
+    Burst { slope: 2, from: 70, until: 71, rain: 10 },
+    Burst { slope: 1, from: 73, until: 74, rain: flow - 10 },
+  ])
+  frame = draw(day.descents[0], 1, 100, true, shows_water: true)
+  expect cells(frame.runs()[canyon_row])[canyon_left + 10] == drawn
+}
+
 test "a group is drawn on an R just where it can hear, and on an E just at an exit" {
   lane = each(0..3)
   var day = day_with([])

@@ -41,3 +41,32 @@ test "each slope's ground is soaked by its own rain" (seed: Int) {
     expect catchment.samples == slope.soak(catchment.samples[0].wetness, rains)
   }
 }
+
+// Returns how far down the screen the middle of the rain is, in slopes.
+fn middle_of_rain(slopes: [Catchment], minutes: [Minute]) -> F64 {
+  var total = 0, weighted = 0
+  for row, catchment in slopes {
+    rain = minutes.sum(minute => Int(catchment.samples[minute].rain))
+    total += rain
+    weighted += row * rain
+  }
+
+  F64(weighted) / F64(total)
+}
+
+test "the rain moves across the slopes in the way that the arrow points" (seed: Int) {
+  weather = weather_for(seed, Outlook { ..stormy, storms: 1 })
+  slopes = catchments(weather)
+  rainy = List
+    .filled_by(day_length, minute => minute)
+    .filter(minute => slopes.any(catchment => catchment.samples[minute].rain > 0))
+  half = rainy.size / 2
+  moves_down = middle_of_rain(slopes, rainy[half..]) > middle_of_rain(slopes, rainy[..half])
+  expect weather.wind.arrow == if moves_down { "↓" } else { "↑" }
+}
+
+test "a gauge that fails does so before the quickest group could finish" (seed: Int) {
+  for failure in catchments(weather_for(seed, stormy)).filter_map(slope => slope.gauge_fails_at) {
+    expect setting_off < failure < setting_off + 3 * island.canyon_length
+  }
+}
