@@ -104,7 +104,8 @@ fn draw_stream(edit frame: Frame, catchment: Catchment, row: Int, now: Minute) {
 // Shows the latest report in numbers.
 fn draw_readings(edit frame: Frame, catchment: Catchment, row: Int, now: Minute) {
   frame.put(1, row, catchment.stream.name, Style {})
-  sample = gauges.reading(catchment, gauges.reported_until(catchment, now), now) else return
+  sample = gauges.reading(catchment, gauges.reported_until(catchment, now), now)
+    else panic("the weather's record covers the whole day")
   frame.put(
     11,
     row,
