@@ -10,7 +10,11 @@
 - "No warning on show" is taken to mean as the group hears the CONTINUE. One that was sent ahead, and
   is left to arrive after a warning has appeared, isn't careful.
 - "Could still have finished" is judged from when the group heard the LEAVE that it obeyed. So a call
-  is praised even if quicker answers earlier in the day would have saved the trip.
+  is praised even if quicker answers earlier in the day would have saved the trip. For a player
+  who heeds the colors but always answers in the last minute, that's one "good call" in eight. Should
+  the verdict add that quicker answers would have finished the trip?
+- Only color tells a light bar from a heavy or a flooding one, so with NO_COLOR set the guide's rule
+  for safe play can't be followed. Should those bars differ in some other way too?
 
 ## Rules that must always hold
 1. Every flood comes from rain that ran off upstream, and the water takes time to get there. Enough
@@ -39,7 +43,8 @@
 - A flood is 40 mm/h of runoff, summed over the streams that have joined. Runoff is the rain times
   the ground's wetness.
 - Each slope has an automatic gauge, which may fail for the rest of the day, and one at a hut, which
-  never fails but reports only every 10 minutes.
+  never fails but reports only every 10 minutes. A slope's numbers are from its latest report, so
+  beside a dead gauge they can be nine minutes old.
 - The base always knows where its groups are. It sees a canyon's real water only once that trip has
   ended.
 - A day ends when all three trips have. A stranded group is back at work the next morning, and the
@@ -48,10 +53,11 @@
   the first since it last heard CONTINUE. The evening says whether CONTINUE, then and at once at each
   later contact point, would have finished the trip, or else whether other waits could have. If not,
   it was a good call, and the time given is when the group that never waited is stranded.
+- The replay moves two minutes at a time, and keeps the evening's score on show.
 - If the base said nothing, one group would be stranded on Monday, up to two on Tuesday and
   Thursday, one or two on Wednesday, and one to three on Friday.
-- The clock slows while a group waits for an answer. It stops for the guide, for the question
-  before quitting, and while the terminal is too small.
+- The clock slows while a group waits for an answer, from the first minute of its call. It stops for
+  the guide, for the question before quitting, and while the terminal is too small.
 - From when Monday's groups go in until the week's results are shown, q asks first, on every screen.
   Then y quits, and n, q or Esc returns to just where the player was. The game's other keys, such as
   Enter and ?, do nothing meanwhile. At other times, and while the terminal is too small, q quits at
