@@ -57,7 +57,8 @@ Each of these holds whenever the game gives an answer. That it never crashes or 
 - A group climbs out exactly when it's at an exit and the last thing it heard was LEAVE. Short of
   that or the finish, it's stranded exactly when its place in the canyon is flooded.
 - A group that's making for an exit always has a countdown. It's exact, unless the group hears
-  CONTINUE or a flood catches it. That it's on show all the way is only tested.
+  CONTINUE or a flood catches it. That an exit follows every contact point, and that the countdown
+  is on show all the way, are only tested.
 
 **The game**
 - On any day of any week, a group that you've handled with care is never stranded. Only two things

@@ -37,7 +37,7 @@ pub fn App.proceed(edit self) {
   claim if old @screen != :results { @week.score() == (old @week).score() }
   claim if old @screen is not :evening | :results { @week == old @week }
 
-  // It always leads on, by one screen and at most one day.
+  // It leads on by one screen and at most one day, but can't skip a day that's being watched.
   claim match old @screen {
     :title => @screen == :morning and @is_reading_guide
     :morning | :watching => @screen == :watching
