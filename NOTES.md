@@ -1,20 +1,14 @@
 # Notes
 
 ## Open questions about the spec
-- The spec gives points for completed trips, and is silent on a group that's called out. Here it
-  earns a little for the distance it covered, so that reaching one more exit is worth a thought.
-- "Soaked ground sheds water faster" is taken to mean that more of each minute's rain runs off. The
-  water's speed down a stream doesn't change, so that the player can time it by eye.
-- "The countdown to the exit stays on show" is taken to include the contact point where the group
-  first hears LEAVE, so "On the radio, about to move" only follows a CONTINUE.
-- "No warning on show" is taken to mean as the group hears the CONTINUE. One that was sent ahead, and
-  is left to arrive after a warning has appeared, isn't careful.
-- "Could still have finished" is judged from when the group heard the LEAVE that it obeyed. So a call
-  is praised even if quicker answers earlier in the day would have saved the trip. For a player
-  who heeds the colors but always answers in the last minute, that's one "good call" in eight. Should
-  the verdict add that quicker answers would have finished the trip?
-- Only color tells a light bar from a heavy or a flooding one, so with NO_COLOR set the guide's rule
-  for safe play can't be followed. Should those bars differ in some other way too?
+- The hold ticket's case 6 shows "HOLD can't reach them" at 09:28, but by then the group is past its
+  last H, where the ticket's rule is "No high ground ahead". Both are true, so both are shown, and
+  nothing is sent. Should one of them go?
+- In that case the group "holds from 09:24". HOLD travels like any message, so it's heard in the
+  minute from 09:24 to 09:25, which is the first one held. A flood that's in the cell at 09:24 still
+  strands the group. Only one that has already heard HOLD is safe as it arrives.
+- "A further hold" is taken to include staying up for longer. So if LEAVE brought a group down that
+  could only have finished by holding on, the verdict is "with a hold", and not "with the right waits".
 
 ## Rules that must always hold
 1. Every flood comes from rain that ran off upstream, and the water takes time to get there. Enough
@@ -23,20 +17,43 @@
 3. Rain wets the ground, and the same rain never sheds less water from wetter ground.
 4. My message arrives only at a marked contact point, and it does arrive at the next one.
 5. A group climbs out only if I told it to, and then at the first exit. Only a flood strands it.
-   Otherwise it keeps going, and finishes.
+   It holds only if I told it to. Otherwise it keeps going, and finishes.
 6. A completed trip earns points, a stranded group loses them, and each trip counts once.
 7. I'm never dealt a day on which careful watching couldn't get everyone out. That includes taking a
-   LEAVE back at a later contact point, with no warning on show.
+   LEAVE back at a later contact point, with no warning on show, and holds of any length or number.
 8. A group that's making for an exit climbs out in exactly the minutes shown, unless it hears
-   CONTINUE or a flood catches it.
-9. I'm never told "A good call" when the group could still have finished.
+   CONTINUE or HOLD, or a flood catches it.
+9. I'm never told "A good call" when the group could still have finished, even by a hold.
+10. No flood strands a holding group, it comes down only when I tell it to, and every trip ends.
+11. "Possible" is the most that any messages could have earned, with holds at their price.
+
+## Holding
+- Each canyon's first and third contact points are high ground. A group whose last heard message is
+  HOLD goes nonstop to the next one, past any exits. It's safe from the minute that it hears HOLD
+  there, or arrives. It stays in contact, makes no call, and doesn't slow the clock.
+- CONTINUE or LEAVE brings it down in the minute that it's heard, even into a flood. Neither that
+  minute nor the one of its arrival counts as held. It then takes what remained of its pace across
+  that cell, and one minute at least. Minutes spent waiting for an answer count toward that pace.
+- A completed trip earns 100, less one for every two whole minutes held. When its holds total 90
+  minutes, the group is lifted out, which costs 50 and isn't a stranding.
+- Past the last H, h sends nothing and leaves a waiting message alone. "No high ground ahead" stays
+  on that group's title line until the next c, l or h, or the end of its trip.
+- The guide reports the first flood to pass during each hold. A repeated HOLD doesn't start a new one.
+- Holding at an H is always careful. With a warning on show, it's careless to let a group hear HOLD
+  at an R, or to bring a holding group down by either message.
+- While a trip is under way, its title line says WARNING exactly when a yellow or red bar is above
+  the group or to its left. The bars themselves differ only in color.
 
 ## Other rules
+- A group that's called out earns a point for each cell that it covered.
+- Soaked ground sheds more of each minute's rain. The water's speed down a stream never changes.
+- Care is judged as the group hears a message. One that was sent ahead, and is left to arrive after
+  a warning has appeared, counts as sent with that warning on show.
 - A message waits at the base until its group is at a contact point. A later one replaces it.
 - A message is shown as unable to reach its group if the group will finish or climb out before it's
   next in contact. But a second LEAVE that can't arrive leaves "LEAVE heard" on show.
-- A group waits up to 8 extra minutes at a contact point, and then goes on by itself. Hearing either
-  message ends that wait. CONTINUE takes back a LEAVE if the group hears it before the exit.
+- A group waits up to 8 extra minutes at a contact point, and then goes on by itself. Hearing any
+  message ends that wait. CONTINUE or HOLD takes back a LEAVE if the group hears it before the exit.
 - A group whose last heard message is LEAVE crosses a contact point at its own pace, and makes no
   call. It still hears and acknowledges a message there. Its countdown to the exit is on show from
   the minute that it hears LEAVE.
@@ -50,9 +67,12 @@
 - A day ends when all three trips have. A stranded group is back at work the next morning, and the
   ground's wetness at dawn comes from the forecast, not from the day before.
 - A climb out is judged from the minute in which the group heard the LEAVE that it obeyed, which is
-  the first since it last heard CONTINUE. The evening says whether CONTINUE, then and at once at each
-  later contact point, would have finished the trip, or else whether other waits could have. If not,
-  it was a good call, and the time given is when the group that never waited is stranded.
+  the first since it heard any other message. The evening says whether CONTINUE, then and at once at
+  each later contact point, would have finished the trip, or else whether other waits could have, or
+  else a further hold. If not, it was a good call, and the time given is when the group that never
+  waited is stranded. Quicker answers before that LEAVE aren't considered.
+- A completed trip's verdict gives any minutes held, and the highest water in the group's cell, even
+  if it passed below a hold. A lifted group's verdict gives the time.
 - The replay moves two minutes at a time, and keeps the evening's score on show.
 - If the base said nothing, one group would be stranded on Monday, up to two on Tuesday and
   Thursday, one or two on Wednesday, and one to three on Friday.
