@@ -3,32 +3,10 @@
 import random { Rng }
 import ./care
 import ./day { Day, Descent, Group }
-import ./gauges
-import ./river { Catchment, River }
 import ./slope { Minute }
 import ./trip { Trip }
+import ./warning { shows_warning }
 import ./weather { Outlook }
-import ./island
-
-// Returns whether the gauges show heavy runoff that hasn't gone by a cell yet. On the screen,
-// that's a yellow or red bar above the cell or to its left.
-fn shows_warning(river: River, cell: island.Cell, now: Minute) -> Bool {
-  claim result == any catchment in river.catchments { care.warns(catchment, cell, now) }
-
-  river.catchments.any(catchment => slope_shows_warning(catchment, cell, now))
-}
-
-fn slope_shows_warning(catchment: Catchment, cell: island.Cell, now: Minute) -> Bool {
-  claim result == care.warns(catchment, cell, now)
-
-  for age in 0..=catchment.stream.length + cell - catchment.stream.joins_at {
-    if gauges.reading(catchment, now - age, now) is some(sample) {
-      if gauges.severity(sample) != :light { return true }
-    }
-  }
-
-  false
-}
 
 // Says that the trip is under way, and that no message will be left over after this minute.
 spec fn is_heard_at_once(descent: Descent, choice: Trip) -> Bool {

@@ -26,11 +26,6 @@ test "a day is unfair if a LEAVE that's taken back with no warning on show stran
   expect is_fair(seven_falls_with([Burst { ..shower, until: 164 }, flood]))
 }
 
-test "a warning lasts until its water has gone by" {
-  river = day_with([Burst { slope: 1, from: 100, until: 101, rain: 20 }]).descents[0].river
-  expect [99, 100, 128, 129].map(now => shows_warning(river, 11, now)) == [false, true, true, false]
-}
-
 fn looks_dangerous(descent: Descent, now: Minute) -> Bool {
   shows_warning_above(lane.draw(descent, 1, now, false), 4)
 }

@@ -11,6 +11,7 @@ import ./page { faint, width }
 import ./river { Catchment }
 import ./slope { Minute, Sample }
 import ./trip { Trip }
+import ./warning { shows_warning }
 
 pub const height = 6
 
@@ -22,6 +23,7 @@ const bars = ["▁", "▂", "▃", "▄", "▅", "▆", "▇", "█"]
 
 pub const contact_style = Style { color: :magenta, bold: true }
 pub const exit_style = Style { color: :green, bold: true }
+const warning_style = Style { color: :yellow, bold: true, reverse: true }
 
 pub table severity_color(severity: Severity) -> Color {
   :light    => :cyan
@@ -40,6 +42,7 @@ pub fn draw(
 ) -> Frame {
   var frame = Frame.new((width, height))
   draw_title(edit frame, descent, number, is_selected)
+  draw_warning(edit frame, descent, now)
   draw_canyon(edit frame, descent.canyon)
   for index, catchment in descent.river.catchments {
     draw_stream(edit frame, catchment, 1 + index, now)
@@ -64,6 +67,12 @@ fn draw_title(edit frame: Frame, descent: Descent, number: Int, is_selected: Boo
   frame.put(0, 0, rule.repeat(width), Style { dim: not is_selected })
   frame.put(1, 0, " {number} {descent.canyon.name} ", Style { bold: true, reverse: is_selected })
   frame.append(" {descent.group.guide}'s {descent.group.guests} ", Style { dim: not is_selected })
+}
+
+fn draw_warning(edit frame: Frame, descent: Descent, now: Minute) {
+  if descent.trip.stage == :descending and shows_warning(descent.river, descent.trip.cell, now) {
+    frame.put(width - 10, 0, " WARNING ", warning_style)
+  }
 }
 
 fn draw_canyon(edit frame: Frame, canyon: Canyon) {

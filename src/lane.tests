@@ -1,6 +1,6 @@
 import ./day { Day, Group }
 import ./fixtures { Burst, at, calm_weather, day_with, dealt, leaving_seven_falls, morning_flood }
-import ./pictures { cells }
+import ./pictures { cells, shows_warning_above }
 import ./week { Weekday }
 
 fn Day.run_until(edit self, minute: Minute) {
@@ -274,5 +274,21 @@ test "whenever a message is sent, it's shown as on its way just if it will be he
     expect message_line(descent).0 == "{message.word} {expected}"
     if descent.trip.cell == called_out_from { day.send(lane, :leave) }
     day.advance()
+  }
+}
+
+test "the title says WARNING just when a yellow or red bar is above the group or to its left" (
+  seed: Int,
+  weekday: Weekday,
+  lane: day.Lane,
+) {
+  set_time_limit(120s)
+  var day = dealt(seed, weekday)
+  while not day.is_over() {
+    day.advance()
+    descent = day.descents[lane]
+    frame = draw(descent, 1, day.now, true)
+    expect row_of(frame, 0).contains("WARNING")
+      == (descent.trip.stage == :descending and shows_warning_above(frame, canyon_row))
   }
 }
