@@ -72,11 +72,13 @@ fn draw_legend(edit frame: Frame) {
   frame.put(1, 1, "slope     mm/h  wet  runoff: ", faint)
   for severity in Severity.all {
     frame.append("▄", Style { color: lane.severity_color(severity) })
-    frame.append(" {severity.name}  ", faint)
+    frame.append(" {severity.name} ", faint)
   }
 
-  frame.append("   R", lane.contact_style)
-  frame.append(" radio  ", faint)
+  frame.append(" R", lane.contact_style)
+  frame.append(" radio ", faint)
+  frame.append("H", lane.contact_style)
+  frame.append(" high ", faint)
   frame.append("E", lane.exit_style)
   frame.append(" exit", faint)
 }

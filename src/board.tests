@@ -60,3 +60,7 @@ test "the evening puts each trip's points and whole verdict beside its guide" {
       == "{descent.group.guide} {descent.trip.points()} {hindsight.verdict(descent) else ""}"
   }
 }
+
+test "the legend names every mark, and fits" {
+  expect watching(played_until(at(8, 0))).text().lines()[1].ends_with("R radio H high E exit")
+}

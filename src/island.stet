@@ -20,7 +20,10 @@ pub data Canyon {
   streams: [Stream; 3],  // The one that joins last comes first.
   contact_points: List<Cell>,
   exits: List<Cell>,
-}
+} where contact_points.size >= 3
+
+// Returns the contact points where a group can hold above the water.
+pub fn Canyon.high_ground(self) -> [Cell; 2] { [@contact_points[0], @contact_points[2]] }
 
 // Says that the exits are listed from the top down, and that none is at the mouth.
 pub spec fn Canyon.has_exits_in_order(self) -> Bool {

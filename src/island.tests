@@ -17,3 +17,5 @@ test "no two things on a canyon's map share a cell" {
   for stream in canyon.streams { cells.push(stream.joins_at) }
   expect Set.of(cells).size == cells.size
 }
+
+expect canyons.map(canyon => canyon.high_ground()) == [[2, 19], [4, 23], [7, 21]]

@@ -78,7 +78,8 @@ fn draw_warning(edit frame: Frame, descent: Descent, now: Minute) {
 fn draw_canyon(edit frame: Frame, canyon: Canyon) {
   frame.put(canyon_left, canyon_row, "═".repeat(canyon_length), Style {})
   for point in canyon.contact_points {
-    frame.put(canyon_left + point, canyon_row, "R", contact_style)
+    mark = if canyon.high_ground().has(point) { "H" } else { "R" }
+    frame.put(canyon_left + point, canyon_row, mark, contact_style)
   }
 
   for exit in canyon.exits {

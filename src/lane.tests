@@ -21,7 +21,7 @@ test "a lane shows the readings, the rain on its way, the marked points and the 
     " Mossback    70 100%  · · · · · · ▲███████████───────────────────╮",
     " Cloud Pass   0  50%  ·  ▲──────────────────────────╮            │",
     " The Piton    0  50%  ▲────────────────▄▄▄▄▄▄▄▄▄▄   │            │",
-    " Out of contact, next radio in 27 min      ╘═R═@E═══╧═R══E════R═E╧═══R══E══════⚑",
+    " Out of contact, next radio in 27 min      ╘═H═@E═══╧═R══E════H═E╧═══R══E══════⚑",
     "                                               +5       +14    +21     +29  +100",
   ]
 }
@@ -108,7 +108,7 @@ test "the real water is drawn red just where it's a flood" {
   expect cells(frame.runs()[canyon_row])[canyon_left + 10] == drawn
 }
 
-test "a group is drawn on an R just where it can hear, and on an E just at an exit" {
+test "a group is drawn on an R or an H just where it can hear, and on an E just at an exit" {
   lane = each(0..3)
   var day = day_with([])
   map = row_of(draw(day.descents[lane], 1, day.now, true), canyon_row).char_list()
@@ -118,7 +118,7 @@ test "a group is drawn on an R just where it can hear, and on an E just at an ex
     expect (mark == 'E') == day.descents[lane].canyon.exits.has(day.descents[lane].trip.cell)
     day.send(lane, :go_on)
     day.advance()
-    expect (mark == 'R') == (day.descents[lane].trip.outbox is none)
+    expect (mark is 'R' | 'H') == (day.descents[lane].trip.outbox is none)
   }
 }
 
@@ -157,7 +157,7 @@ test "the water in the canyon is drawn only when it's asked for" {
   day.run_until(131)
   expect not fern_gorge(day).contains("≈")
   expect row_of(draw(day.descents[0], 1, day.now, true, shows_water: true), 4)
-    .contains(" ≈≈R≈≈E≈≈═╧═R═@E═")
+    .contains(" ≈≈H≈≈E≈≈═╧═R═@E═")
 }
 
 test "a lane gives away nothing about rain that's yet to fall" (seed: Int, minutes: u8) {
