@@ -52,6 +52,7 @@ table outcome(stage: Stage) -> (Str, Style) {
   :descending  => ("descending", Style {})
   :completed   => ("completed", Style { color: :green })
   :climbed_out => ("called out", Style {})
+  :lifted_out  => ("lifted out", Style { color: :yellow })
   :stranded    => ("STRANDED", Style { color: :red, bold: true })
 }
 

@@ -22,15 +22,18 @@ pub spec fn is_warned(descent: Descent, cell: Int, now: Int) -> Bool {
   any catchment in descent.river.catchments { warns(catchment, cell, now) }
 }
 
-// Only two things are careless, and both need a warning while the group is in contact: to let it
-// hear CONTINUE, and to let its wait for an answer run out.
+// Only four things are careless, and each needs a warning while the group is in contact: to let it
+// hear CONTINUE, to let its wait for an answer run out, to let it hear HOLD where there's no high
+// ground, and to bring it down from a hold.
 pub spec fn is_careful(descent: Descent, trip: Trip, message: Message?, now: Int) -> Bool {
   if not descent.canyon.contact_points.has(trip.cell) { return true }
   if not is_warned(descent, trip.cell, now) { return true }
+  is_high = descent.canyon.high_ground().has(trip.cell)
   match message {
     some(:go_on) => false
-    some(:leave) => true
-    none => trip.has_heard or trip.orders == :leave or trip.minutes_in_cell + 1 < trip.pace + 8
+    some(:leave) => not (trip.orders == :hold and is_high)
+    some(:hold) => is_high
+    none => trip.has_heard or trip.orders != :go_on or trip.minutes_in_cell + 1 < trip.pace + 8
   }
 }
 

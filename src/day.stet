@@ -40,9 +40,9 @@ pub spec fn Descent.next(self, trip: Trip, message: Message?, now: Int) -> Trip 
 pub fn Descent.left_alone(self, start: Minute) -> (Trip, Minute) {
   claim terminates
 
-  // A group that isn't called out, and whose canyon doesn't flood, completes its trip.
+  // A group that isn't called out or held, and whose canyon doesn't flood, completes its trip.
   spec is_going_on =
-    @trip.stage == :descending and @trip.orders == :go_on and @trip.outbox != :leave
+    @trip.stage == :descending and @trip.orders == :go_on and (@trip.outbox else :go_on) == :go_on
   spec is_calm = every cell: Cell {
     every minute: Minute { not @river.has_flood(cell, minute) }
   }
@@ -53,7 +53,9 @@ pub fn Descent.left_alone(self, start: Minute) -> (Trip, Minute) {
   while trip.stage == :descending {
     decreases trip.most_minutes_left()
     invariant if is_going_on and is_calm {
-      trip.stage is :descending | :completed and trip.orders == :go_on and trip.outbox != :leave
+      trip.stage is :descending | :completed
+        and trip.orders == :go_on
+        and (trip.outbox else :go_on) == :go_on
     }
 
     now += 1
@@ -86,11 +88,12 @@ pub fn Day.new(weather: Weather, groups: [Group; 3]) -> Day {
   Day { wind: weather.wind, now: setting_off, descents }
 }
 
-// Says that this is `earlier` with a message sent to one group, and no other change.
+// Says that this is `earlier` with a message sent to one group, if it may be, and no other change.
 pub spec fn Day.is_after_sending(self, earlier: Day, lane: Lane, message: Message) -> Bool {
   @wind == earlier.wind and @now == earlier.now and every other in 0..3 {
     before = earlier.descents[other]
-    trip = if other == lane { before.trip.after_sending(message) } else { before.trip }
+    is_sent = other == lane and before.trip.may_be_sent(message, before.canyon)
+    trip = if is_sent { before.trip.after_sending(message) } else { before.trip }
     @descents[other] == Descent { ..before, trip }
   }
 }
@@ -103,9 +106,15 @@ pub fn Day.send(edit self, lane: Lane, message: Message) {
     if other != lane { @descents[other] == (old @descents)[other] }
   }
 
-  claim if @descents[lane].trip.stage == :descending { @descents[lane].trip.outbox == message }
+  spec chosen = (old @descents)[lane]
+  claim if chosen.trip.stage == :descending and chosen.trip.may_be_sent(message, chosen.canyon) {
+    @descents[lane].trip.outbox == message
+  } else {
+    @descents[lane] == chosen
+  }
 
-  @descents[lane].trip.send(message)
+  edit descent = @descents[lane]
+  if descent.trip.may_be_sent(message, descent.canyon) { descent.trip.send(message) }
 }
 
 spec fn trip_after(descent: Descent, minute: Minute) -> Trip {

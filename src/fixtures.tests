@@ -1,8 +1,9 @@
 // Weather for the tests, most of it made up.
-import ./day { Day }
+import ./day { Day, Descent, Group, Lane }
 import ./island { Canyon, Stream, canyons }
 import ./river { Catchment, River }
 import ./slope { Minute, Rain, Sample, Wetness }
+import ./trip { Message }
 import ./weather { Weather }
 import ./week { Week, Weekday }
 
@@ -71,3 +72,51 @@ pub fn dealt(seed: Int, weekday: Weekday) -> Day {
 }
 
 pub fn at(hour: Int, minute: Int) -> Minute { (hour - 7) * 60 + minute }
+
+// What one group is sent, each message at the time on the clock. If `answers_calls` is true, each
+// call gets CONTINUE at once, unless a message is due before its wait runs out.
+pub data Script {
+  messages: List<(Minute, Message)>,
+  group: Group = :club,
+  lane: Lane = 0,
+  bursts: List<Burst> = [],
+  answers_calls: Bool = true,
+}
+
+// Returns the day at a minute, or when it's over if that's sooner.
+pub fn Script.day_at(self, minute: Minute) -> Day {
+  var weather = calm_weather()
+  weather.rivers[@lane] = river_with(canyons[@lane], @bursts)
+  var groups = [Group.all[(Int(@group) + 1) % 3]; 3]
+  groups[@lane] = @group
+  var day = Day.new(weather, groups)
+  while day.now < minute and not day.is_over() {
+    if @message_at(day.now, day.descents[@lane]) is some(message) { day.send(@lane, message) }
+    day.advance()
+  }
+
+  day
+}
+
+fn Script.message_at(self, now: Minute, descent: Descent) -> Message? {
+  next = @messages.first_where(((minute, _)) => minute >= now)
+  if next is some((minute, message)) {
+    if minute == now { return message }
+    if minute < now + descent.trip.minutes_left_in_cell(descent.canyon) { return none }
+  }
+
+  if @answers_calls and descent.needs_answer() { :go_on } else { none }
+}
+
+pub fn Script.descent_at(self, minute: Minute) -> Descent { @day_at(minute).descents[@lane] }
+pub fn Script.played(self) -> Day { @day_at(at(23, 59)) }
+
+// This passes Fern Gorge's first high ground from 08:07 through 08:20.
+pub const early_flood = Burst { slope: 2, from: at(7, 45), until: at(7, 59), rain: 40 }
+
+// No trip can take longer than this one, which waits out every call and holds for 89 minutes.
+pub const slowest_trip = Script {
+  group: :family,
+  messages: [(at(8, 22), :hold), (at(9, 51), :go_on)],
+  answers_calls: false,
+}

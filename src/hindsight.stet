@@ -2,7 +2,7 @@
 import ./day { Day, Descent, clock_time }
 import ./river { flood_level }
 import ./slope { Minute }
-import ./trip { Trip, completion_points, stranding_penalty }
+import ./trip { Trip, completion_points, hold_limit, stranding_penalty }
 import ./weather { setting_off }
 
 // Returns the most points that a trip can still earn, whatever is sent or not in each minute.
@@ -108,11 +108,19 @@ pub fn verdict(descent: Descent) -> Text? {
     :descending => none
     :completed => closest_call(descent)
     :climbed_out => had_they_gone_on(descent)
+    :lifted_out =>
+      "Lifted out at {clock_time(ended_at(descent))}, after {hold_limit} minutes of holding."
     :stranded => cause_of_stranding(descent)
   }
 }
 
 fn minute_of(step_index: Int) -> Minute { setting_off + step_index + 1 }
+
+fn ended_at(descent: Descent) -> Minute {
+  index = descent.steps.find_where(step => step.after.stage != :descending)
+    else panic("a trip's end is recorded")
+  minute_of(index)
+}
 
 fn closest_call(descent: Descent) -> Text {
   var peak = 0
@@ -154,9 +162,7 @@ fn had_they_gone_on(descent: Descent) -> Text {
 }
 
 fn cause_of_stranding(descent: Descent) -> Text {
-  index = descent.steps.find_where(step => step.after.stage == :stranded)
-    else panic("a stranding is recorded")
-  caught_at = minute_of(index)
+  caught_at = ended_at(descent)
   cell = descent.trip.cell
   source = descent.river.catchments.max_by(catchment => catchment.flow(cell, caught_at))
     else panic("a river has catchments")

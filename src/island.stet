@@ -30,6 +30,10 @@ pub spec fn Canyon.has_exits_in_order(self) -> Bool {
   @exits.is_sorted() and not @exits.has(canyon_length)
 }
 
+pub spec fn Canyon.has_high_ground_in_order(self) -> Bool {
+  @high_ground()[0] < @high_ground()[1] < canyon_length
+}
+
 pub spec fn Canyon.has_no_contact_at_mouth(self) -> Bool { not @contact_points.has(canyon_length) }
 
 pub fn Stream.feeds(self, cell: Cell) -> Bool { @joins_at <= cell }
@@ -72,5 +76,7 @@ pub const canyons: [Canyon; 3] = [
 ]
 
 claim every canyon in canyons {
-  canyon.has_exits_in_order() and canyon.has_no_contact_at_mouth()
+  canyon.has_exits_in_order()
+    and canyon.has_high_ground_in_order()
+    and canyon.has_no_contact_at_mouth()
 }

@@ -166,6 +166,7 @@ fn draw_group(edit frame: Frame, trip: Trip) {
   (mark, color) = match trip.stage {
     :descending => ("@", Color.usual)
     :completed | :climbed_out => ("✓", Color.green)
+    :lifted_out => ("↑", Color.yellow)
     :stranded => ("!", Color.red)
   }
 
@@ -177,6 +178,7 @@ fn status_line(descent: Descent) -> (Text, Style) {
   match trip.stage {
     :completed => ("Trip completed. +{trip.points()}", exit_style)
     :climbed_out => ("Climbed out safely. +{trip.points()}", Style { color: :green })
+    :lifted_out => ("Lifted out. {trip.points()}", Style { color: :yellow, bold: true })
     :stranded => ("STRANDED on a ledge. {trip.points()}", Style { color: :red, bold: true })
     :descending if trip.minutes_to_exit(descent.canyon) is some(minutes) =>
       ("Making for the exit, {minutes} min away", Style {})

@@ -30,6 +30,8 @@ fn news(descent: Descent, step: Step, minute: Minute) -> Entry? {
   (text, tone) = match step.after.stage {
     :completed => ("{guide}'s group is out of {canyon.name}, grinning.", Tone.good)
     :climbed_out => ("{guide}'s group has climbed out of {canyon.name}.", Tone.good)
+    :lifted_out =>
+      ("{guide}'s group has held too long, and is lifted out of {canyon.name}.", Tone.bad)
     :stranded => ("Flood in {canyon.name}! {guide}'s group is stuck on a ledge.", Tone.bad)
     :descending => ("{guide}: {try guide_says(descent, step, minute)}", Tone.routine)
   }

@@ -7,8 +7,12 @@ import ./slope { Minute }
 // A group stops this long at a contact point, unless it hears from the base.
 pub const radio_wait = 8
 
+// A group is lifted out once its holds total this many minutes.
+pub const hold_limit = 90
+
 pub const completion_points = 100
 pub const stranding_penalty = 200
+pub const lifting_penalty = 50
 
 // The minutes that a group takes over each cell.
 pub type Pace = Int where 3 <= it <= 5
@@ -16,9 +20,11 @@ pub type Pace = Int where 3 <= it <= 5
 pub table Message | word: Str {
   go_on           | "CONTINUE"
   leave           | "LEAVE"
+  hold            | "HOLD"
 }
 
-pub type Stage = descending | completed | climbed_out | stranded
+// A trip is `descending` for as long as it's under way, even while its group holds.
+pub type Stage = descending | completed | climbed_out | lifted_out | stranded
 
 pub type Trip {
   pub readonly pace: Pace,
@@ -31,7 +37,10 @@ pub type Trip {
   pub readonly orders: Message = :go_on,
   // Whether it heard that message in this cell.
   pub readonly has_heard: Bool = false,
+  // The total of all its holds.
+  pub readonly minutes_held: Size = 0,
 }
+  claim @minutes_held <= 90 and (@stage == :lifted_out) == (@minutes_held == 90)
   claim (@stage == :completed) == (@cell == canyon_length)
   claim @minutes_in_cell < @pace + 8
 
@@ -40,6 +49,7 @@ pub fn Trip.new(pace: Pace) -> Trip {
   claim result.pace == pace and result.stage == :descending
   claim result.cell == 0 and result.minutes_in_cell == 0
   claim result.orders == :go_on and result.outbox is none and not result.has_heard
+  claim result.minutes_held == 0
 
   Trip { pace }
 }
@@ -63,6 +73,22 @@ pub fn Trip.is_in_contact(self, canyon: Canyon) -> Bool {
   @stage == :descending and canyon.contact_points.has(@cell)
 }
 
+pub fn Trip.is_holding(self, canyon: Canyon) -> Bool {
+  @stage == :descending and @orders == :hold and canyon.high_ground().has(@cell)
+}
+
+// Returns the high ground that the group is at or will come to next, or none if it's past the last.
+pub fn Trip.next_high_ground(self, canyon: Canyon) -> Cell? {
+  canyon.high_ground().first_where(cell => cell >= @cell)
+}
+
+// HOLD isn't sent to a group that's past its last high ground.
+pub fn Trip.may_be_sent(self, message: Message, canyon: Canyon) -> Bool {
+  claim result == (message != :hold or any cell in canyon.high_ground() { cell >= @cell })
+
+  message != :hold or @next_high_ground(canyon) is not none
+}
+
 // Returns whether a message that's sent now would be heard, if no flood came first.
 pub fn Trip.can_be_reached(self, canyon: Canyon) -> Bool {
   @stage == :descending and canyon.contact_points.any(point => {
@@ -71,12 +97,12 @@ pub fn Trip.can_be_reached(self, canyon: Canyon) -> Bool {
   })
 }
 
-// A group that's making for an exit is still in contact as it passes, but doesn't stop or call.
+// A group that's under orders to leave or hold is still in contact, but doesn't wait or call.
 pub fn Trip.is_waiting_for_word(self, canyon: Canyon) -> Bool {
-  @is_in_contact(canyon) and not @has_heard and @orders != :leave
+  @is_in_contact(canyon) and not @has_heard and @orders == :go_on
 }
 
-// Returns the minutes until the group leaves its cell, if it hears nothing more.
+// Returns the minutes until a group that isn't holding leaves its cell, if it hears nothing more.
 pub fn Trip.minutes_left_in_cell(self, canyon: Canyon) -> Int {
   stay = if @is_waiting_for_word(canyon) { @pace + radio_wait } else { @pace }
   max(stay - @minutes_in_cell, 1)
@@ -96,12 +122,23 @@ pub fn Trip.minutes_to_exit(self, canyon: Canyon) -> Int? {
   @minutes_to(try canyon.exits.first_where(exit => exit > @cell), canyon)
 }
 
-// Returns the minutes that the trip would still take if the group waited in every cell.
+// Returns the minutes until the group is on high ground, or none if it isn't making for any.
+pub fn Trip.minutes_to_high_ground(self, canyon: Canyon) -> Int? {
+  spec is_on_its_way = @stage == :descending and @orders == :hold and not @is_holding(canyon)
+  claim (result is not none)
+    == (is_on_its_way and any cell in canyon.high_ground() { cell > @cell })
+
+  if @stage != :descending or @orders != :hold or @is_holding(canyon) { return none }
+  @minutes_to(try @next_high_ground(canyon), canyon)
+}
+
+// Returns the minutes that the trip would still take if the group waited in every cell, and held
+// for as long as it may.
 pub spec fn Trip.most_minutes_left(self) -> Int {
   claim result >= 0 and (result == 0) == (@stage != :descending)
 
   if @stage != :descending { return 0 }
-  (canyon_length - @cell) * (@pace + 8) - @minutes_in_cell
+  (canyon_length - @cell) * (@pace + 8) - @minutes_in_cell + 90 - @minutes_held
 }
 
 // Returns the trip after the minute that ends at `now`, if `message` is what the base is sending.
@@ -121,6 +158,12 @@ pub spec fn Trip.after_minute(
   heard: Message? = if canyon.contact_points.has(@cell) { message } else { none }
   orders = heard else @orders
   has_heard = @has_heard or heard is not none
+  if orders == :hold and canyon.high_ground().has(@cell) {
+    minutes_held = @minutes_held + 1
+    stage: Stage = if minutes_held == 90 { :lifted_out } else { :descending }
+    return Trip { ..self, stage, outbox: none, orders, has_heard, minutes_held }
+  }
+
   waits = canyon.contact_points.has(@cell) and not has_heard and orders == :go_on
   moves = @minutes_in_cell + 1 >= if waits { @pace + 8 } else { @pace }
   cell = if moves { @cell + 1 } else { @cell }
@@ -128,14 +171,23 @@ pub spec fn Trip.after_minute(
     :completed
   } else if orders == :leave and canyon.exits.has(cell) {
     :climbed_out
-  } else if river.has_flood(cell, now) {
+  } else if river.has_flood(cell, now)
+      and not (orders == :hold and canyon.high_ground().has(cell)) {
     :stranded
   } else {
     :descending
   }
 
   minutes_in_cell = if moves { 0 } else { @minutes_in_cell + 1 }
-  Trip { pace: @pace, stage, cell, minutes_in_cell, orders, has_heard: has_heard and not moves }
+  Trip {
+    ..self,
+    stage,
+    cell,
+    minutes_in_cell,
+    outbox: none,
+    orders,
+    has_heard: has_heard and not moves,
+  }
 }
 
 // Plays the minute that ends at `now`.
@@ -163,14 +215,31 @@ pub fn Trip.advance(edit self, canyon: Canyon, river: River, now: Minute) {
   // The group can't skip a contact point or an exit.
   claim @cell == old @cell or @cell == old @cell + 1
 
-  // It crosses each cell at its own pace. It stays up to 8 minutes longer only at a contact point
-  // where it has heard nothing, and not if it's making for an exit.
+  // On high ground, with HOLD as its last word, it stays put until it's lifted out. No other minute
+  // counts as held.
+  spec holds = old @stage == :descending
+    and canyon.high_ground().has(old @cell)
+    and (old @outbox else old @orders) == :hold
+  claim @minutes_held == old @minutes_held + if holds { 1 } else { 0 }
+  claim if holds {
+    @cell == old @cell
+      and @minutes_in_cell == old @minutes_in_cell
+      and @stage is :descending | :lifted_out
+  }
+
+  // Whatever the water does, a holding group stays up unless the base tells it to come down.
+  claim if (old self).is_holding(canyon) {
+    (@is_holding(canyon) or @stage == :lifted_out) == (old @outbox is none or old @outbox == :hold)
+  }
+
+  // Otherwise it crosses each cell at its own pace. It stays up to 8 minutes longer only at a
+  // contact point where it has heard nothing, and not if it's making for an exit or high ground.
   spec is_answered =
     old @has_heard or (canyon.contact_points.has(old @cell) and old @outbox is not none)
   spec waits = canyon.contact_points.has(old @cell) and not is_answered and old @orders == :go_on
   spec stay = if waits { old @pace + 8 } else { old @pace }
   claim @pace == old @pace
-  claim if old @stage == :descending {
+  claim if old @stage == :descending and not holds {
     if old @minutes_in_cell + 1 < stay {
       @cell == old @cell
         and @minutes_in_cell == old @minutes_in_cell + 1
@@ -188,18 +257,27 @@ pub fn Trip.advance(edit self, canyon: Canyon, river: River, now: Minute) {
   }
 
   claim if old @stage == :descending and @stage is :descending | :stranded {
-    (@stage == :stranded) == river.is_flooded(@cell, now)
+    (@stage == :stranded) == (river.is_flooded(@cell, now) and not @is_holding(canyon))
   }
 
   // The countdown to an exit loses a minute each minute, and the group climbs out as it runs out.
-  // Only CONTINUE or a flood can stop that. If it was at an exit, the claims above had it out
-  // already.
+  // Only another message or a flood can stop that. If it was at an exit, the claims above had it
+  // out already.
   spec is_between_exits = canyon.has_exits_in_order() and not canyon.exits.has(old @cell)
   claim if is_between_exits and @orders == :leave and @stage != :stranded {
     match (old self).minutes_to_exit(canyon) {
       none => true
       some(1) => @stage == :climbed_out
       some(minutes) => @stage == :descending and @minutes_to_exit(canyon) == minutes - 1
+    }
+  }
+
+  // The countdown to high ground is as exact, and the group is safe as it runs out.
+  claim if canyon.has_high_ground_in_order() and @orders == :hold {
+    match (old self).minutes_to_high_ground(canyon) {
+      none => true
+      some(1) => @is_holding(canyon)
+      some(minutes) => @stage == :stranded or @minutes_to_high_ground(canyon) == minutes - 1
     }
   }
 
@@ -215,7 +293,9 @@ pub fn Trip.advance(edit self, canyon: Canyon, river: River, now: Minute) {
     @has_heard = true
   }
 
-  if @minutes_left_in_cell(canyon) > 1 {
+  if @is_holding(canyon) {
+    @minutes_held += 1
+  } else if @minutes_left_in_cell(canyon) > 1 {
     @minutes_in_cell += 1
   } else {
     @cell += 1
@@ -227,7 +307,9 @@ pub fn Trip.advance(edit self, canyon: Canyon, river: River, now: Minute) {
     @stage = :completed
   } else if @orders == :leave and canyon.exits.has(@cell) {
     @stage = :climbed_out
-  } else if river.is_flooded(@cell, now) {
+  } else if @minutes_held == hold_limit {
+    @stage = :lifted_out
+  } else if river.is_flooded(@cell, now) and not @is_holding(canyon) {
     @stage = :stranded
   }
 }
@@ -235,18 +317,23 @@ pub fn Trip.advance(edit self, canyon: Canyon, river: River, now: Minute) {
 // A trip that's cut short earns a point for each cell.
 pub fn exit_points(exit: Cell) -> Int { exit }
 
+// Returns what the trip earns if it's completed with no more holding.
+pub fn Trip.points_at_finish(self) -> Int { completion_points - @minutes_held / 2 }
+
 pub fn Trip.points(self) -> Int {
   claim match @stage {
     :descending => result == 0
-    :completed => result == 100
-    :climbed_out => 0 <= result < 100
+    :completed => result == 100 - @minutes_held / 2 and result >= 56
+    :climbed_out => 0 <= result < 36
+    :lifted_out => result == -50
     :stranded => result == -200
   }
 
   match @stage {
     :descending => 0
-    :completed => completion_points
+    :completed => @points_at_finish()
     :climbed_out => exit_points(@cell)
+    :lifted_out => -lifting_penalty
     :stranded => -stranding_penalty
   }
 }

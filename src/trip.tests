@@ -72,5 +72,6 @@ test "a tributary's flood that has run off ahead of the group is harmless" {
 }
 
 test "whatever is sent, a trip ends in time" (messages: List<(u8, Message)>) {
-  expect play(messages.map(((minute, message)) => (Int(minute), message))).1 <= 36 * 4 + 4 * 8
+  (trip, ended) = play(messages.map(((minute, message)) => (Int(minute), message)))
+  expect ended <= 36 * 4 + 4 * 8 + trip.minutes_held and trip.minutes_held <= 90
 }
