@@ -32,6 +32,7 @@ test "the weather's record outlasts the slowest trip" {
   var day = Day.new(calm_weather(), [:family, :family, :family])
   day.finish()
   expect day.now < weather.day_length and day.points() == 300
+  expect slowest_trip.played().now == day.now + trip.hold_limit - 1 < weather.day_length
 }
 
 test "a day can be wound back to just how it stood" {

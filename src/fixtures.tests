@@ -4,14 +4,14 @@ import ./island { Canyon, Stream, canyons }
 import ./river { Catchment, River }
 import ./slope { Minute, Rain, Sample, Wetness }
 import ./trip { Message }
-import ./weather { Weather }
+import ./weather { Weather, day_length }
 import ./week { Week, Weekday }
 
 // Steady rain on one of a canyon's three slopes, from a minute until just before another.
 pub data Burst { slope: Int, from: Minute, until: Minute, rain: Rain, wetness: Wetness = 100 }
 
 fn dry(stream: Stream) -> Catchment {
-  Catchment { stream, samples: List.filled(300, Sample { rain: 0, wetness: 50 }) }
+  Catchment { stream, samples: List.filled(day_length, Sample { rain: 0, wetness: 50 }) }
 }
 
 pub fn river_with(canyon: Canyon, bursts: [Burst]) -> River {

@@ -6,7 +6,10 @@ import ./slope { Minute, Rain, Wetness }
 
 // The record begins at 07:00, an hour before the groups do, and outlasts the slowest trip.
 pub const setting_off = 60
-pub const day_length = 300
+pub const day_length = 370
+
+// Every storm has died away by this minute.
+const storms_end = 300
 
 // The slopes lie in a line from north to south, one unit apart.
 const slope_count = 9
@@ -52,7 +55,7 @@ fn random_storm(edit rng: Rng, outlook: Outlook) -> Storm {
 
 fn rainfall(edit rng: Rng, storms: [Storm], wind: Wind, position: Int) -> List<Rain> {
   var gust = 0.0, rains = List<Rain>()
-  for minute in 0..day_length {
+  for minute in 0..storms_end {
     gust = 0.85 * gust + 0.16 * (rng.float() - 0.5)
     steady = storms.sum(storm => storm.rain(wind, position, minute))
 
@@ -60,6 +63,7 @@ fn rainfall(edit rng: Rng, storms: [Storm], wind: Wind, position: Int) -> List<R
     rains.push((steady * (1.0 + gust)).to_int_clamped(0, 99))
   }
 
+  rains.grow_to(day_length, 0)
   rains
 }
 
