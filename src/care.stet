@@ -46,7 +46,10 @@ pub spec fn can_strand(descent: Descent, trip: Trip, now: Int) -> Bool {
       and can_strand(descent, descent.next(trip, none, now), now + 1))
     or (is_careful(descent, trip, :go_on, now)
       and can_strand(descent, descent.next(trip, :go_on, now), now + 1))
-    or can_strand(descent, descent.next(trip, :leave, now), now + 1)
+    or (is_careful(descent, trip, :leave, now)
+      and can_strand(descent, descent.next(trip, :leave, now), now + 1))
+    or (is_careful(descent, trip, :hold, now)
+      and can_strand(descent, descent.next(trip, :hold, now), now + 1))
 }
 
 // Says that every minute so far was played with care.

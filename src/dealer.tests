@@ -26,6 +26,14 @@ test "a day is unfair if a LEAVE that's taken back with no warning on show stran
   expect is_fair(seven_falls_with([Burst { ..shower, until: 164 }, flood]))
 }
 
+test "a day is unfair if only a group that has held for long enough can meet a sudden flood" {
+  // Maya may leave cell 11 at minute 124, and be in cell 20, which is 40 minutes below The Piton,
+  // until 167. Holding makes that up to 89 minutes later.
+  from = each(128, 216, 217)
+  expect is_fair(day_with([Burst { slope: 2, from, until: 300, rain: 60 }]))
+    == (from + 40 > 167 + 89)
+}
+
 fn looks_dangerous(descent: Descent, now: Minute) -> Bool {
   shows_warning_above(lane.draw(descent, 1, now, false), 4)
 }
@@ -51,31 +59,46 @@ test "a player who heeds the colors strands nobody, however they dawdle" (seed: 
 }
 
 // Returns whether any way of heeding the colors strands the group. The player may do anything in a
-// minute of contact, except let the group go on while it looks dangerous.
-fn can_strand(descent: Descent, now: Minute, edit seen: List<(Minute, Trip)>) -> Bool {
-  trip = descent.trip
-  if trip.stage != :descending { return trip.stage == :stranded }
-  if seen.has((now, trip)) { return false }
-  seen.push((now, trip))
+// minute of contact, except let the group go on or come down while it looks dangerous. Unlike the
+// dealer, this follows every message and every length of hold.
+fn can_strand(descent: Descent, start: Minute) -> Bool {
+  var trips = Set.of([descent.trip]), now = start, drawn = copy descent
+  while not trips.is_empty() {
+    var dangers = Map<Int, Bool>()
+    for trip in replace(edit trips, Set()) {
+      drawn.trip = trip
+      var options: List<Message?> = [none]
+      if trip.is_in_contact(descent.canyon) {
+        is_dangerous = dangers.get_or_insert_by(trip.cell, () => looks_dangerous(drawn, now))
+        options = if is_dangerous { ways_to_heed(drawn) } else { [none, :go_on, :leave, :hold] }
+      }
 
-  var options: List<Message?> = [none]
-  if trip.is_in_contact(descent.canyon) {
-    is_last_chance = descent.needs_answer() and trip.minutes_left_in_cell(descent.canyon) == 1
-    options = match (looks_dangerous(descent, now), is_last_chance) {
-      (false, _) => [:leave, none, :go_on]
-      (true, false) => [:leave, none]
-      (true, true) => [:leave]
+      for option in options {
+        var next = copy trip
+        if option is some(message) and trip.may_be_sent(message, descent.canyon) {
+          next.send(message)
+        }
+
+        next.advance(descent.canyon, descent.river, now + 1)
+        if next.stage == :stranded { return true }
+        if next.stage == :descending { trips.add(next) }
+      }
     }
-  }
 
-  for option in options {
-    var next = copy descent
-    if option is some(message) { next.trip.send(message) }
-    next.trip.advance(descent.canyon, descent.river, now + 1)
-    if can_strand(next, now + 1, edit seen) { return true }
+    now += 1
   }
 
   false
+}
+
+fn ways_to_heed(descent: Descent) -> List<Message?> {
+  Descent { trip, canyon, .. } = descent
+  if trip.is_holding(canyon) { return [none, :hold] }
+
+  var ways: List<Message?> = [:leave]
+  if canyon.high_ground().has(trip.cell) { ways.push(:hold) }
+  if not descent.needs_answer() or trip.minutes_left_in_cell(canyon) > 1 { ways.push(none) }
+  ways
 }
 
 test "a day is fair just if heeding the colors is safe, with any changes of mind" (seed: Int) {
@@ -87,8 +110,7 @@ test "a day is fair just if heeding the colors is safe, with any changes of mind
   shower = Burst { slope: rng.below(3), from: start, until: start + rng.between(1, 30), rain: 20 }
   flood = Burst { slope: rng.below(3), from: rng.between(150, 190), until: 220, rain: 60 }
   day = seven_falls_with([shower, flood])
-  var seen = List<(Minute, Trip)>()
-  expect is_fair(day) == not can_strand(day.descents[2], day.now, edit seen)
+  expect is_fair(day) == not can_strand(day.descents[2], day.now)
 }
 
 test "on every day of the week, no way of heeding the colors strands a group" (
@@ -98,8 +120,7 @@ test "on every day of the week, no way of heeding the colors strands a group" (
 ) {
   set_time_limit(120s)
   day = dealt(seed, weekday)
-  var seen = List<(Minute, Trip)>()
-  expect not can_strand(day.descents[lane_index], day.now, edit seen)
+  expect not can_strand(day.descents[lane_index], day.now)
 }
 
 test "a player who says nothing strands as many groups as the dealer meant" {

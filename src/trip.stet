@@ -69,6 +69,14 @@ pub fn Trip.send(edit self, message: Message) {
 // Returns the trip as it would be if the message that's on its way had never been sent.
 pub fn Trip.without_message(self) -> Trip { Trip { ..self, outbox: none } }
 
+// Returns whether this trip stands just as `other` does, except that it may have held for less.
+pub fn Trip.covers(self, other: Trip) -> Bool {
+  @minutes_held <= other.minutes_held
+    and (@pace, @stage, @cell, @minutes_in_cell)
+      == (other.pace, other.stage, other.cell, other.minutes_in_cell)
+    and (@outbox, @orders, @has_heard) == (other.outbox, other.orders, other.has_heard)
+}
+
 pub fn Trip.is_in_contact(self, canyon: Canyon) -> Bool {
   @stage == :descending and canyon.contact_points.has(@cell)
 }

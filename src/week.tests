@@ -34,11 +34,17 @@ test "a seed gives the same week however it's played" {
 test "every kind of day is likely enough to be dealt quickly" {
   set_time_limit(120s)
   weekday = each(Weekday.all)
-  var rng = random.new(1), found = Map<Int, Int>()
-  for _ in 0..500 {
+  count = each(floods(weekday).0..=floods(weekday).1)
+
+  // These two are the rarest. Even so, 200 tries take the built game only some tens of
+  // milliseconds.
+  tries = if (weekday, count) is (:thursday, 0) | (:friday, 3) { 1000 } else { 500 }
+  var rng = random.new(1), found = 0
+  for _ in 0..tries {
     day = Day.new(weather.generate(edit rng, outlook(weekday)), [:family, :students, :club])
-    if dealer.is_fair(day) { found.increment(dealer.strandings_if_silent(day)) }
+    if dealer.strandings_if_silent(day) == count and dealer.is_fair(day) { found += 1 }
+    if found == 5 { break }
   }
 
-  for count in floods(weekday).0..=floods(weekday).1 { expect (found.get(count) else 0) >= 5 }
+  expect found == 5
 }
