@@ -1,8 +1,9 @@
 // What the base can work out in the evening, when the whole day's water is known.
 import ./day { Day, Descent, clock_time }
 import ./river { flood_level }
+import ./search { outcome, thinned }
 import ./slope { Minute }
-import ./trip { Trip, completion_points, hold_limit, stranding_penalty }
+import ./trip { Trip, hold_limit, least_completion_points, stranding_penalty }
 import ./weather { setting_off }
 
 // Returns the most points that a trip can still earn, whatever is sent or not in each minute.
@@ -11,13 +12,12 @@ spec fn most_points(descent: Descent, trip: Trip, now: Int) -> Int {
   claim -200 <= result <= 100
 
   if trip.stage != :descending { return trip.points() }
-  max(
-    most_points(descent, descent.next(trip, none, now), now + 1),
-    max(
-      most_points(descent, descent.next(trip, :go_on, now), now + 1),
-      most_points(descent, descent.next(trip, :leave, now), now + 1),
-    ),
-  )
+  silent = most_points(descent, descent.next(trip, none, now), now + 1)
+  sent_on = most_points(descent, descent.next(trip, :go_on, now), now + 1)
+  called_out = most_points(descent, descent.next(trip, :leave, now), now + 1)
+  held = most_points(descent, descent.next(trip, :hold, now), now + 1)
+  best = max(silent, max(sent_on, called_out))
+  if trip.may_be_sent(:hold, descent.canyon) { max(best, held) } else { best }
 }
 
 spec fn most_of(descent: Descent, trips: [Trip], now: Int) -> Int {
@@ -35,51 +35,43 @@ fn best_points(descent: Descent, from: Trip, minute: Minute) -> Int {
   var trips: List<Trip> = [from], now = minute
   var best = -stranding_penalty
   while not trips.is_empty() {
-    invariant every trip in trips { trip.outbox is none }
     invariant best >= -200
     invariant max(best, most_of(descent, trips, now)) == most_points(descent, from, minute)
 
-    earlier = replace(edit trips, [])
-    now += 1
-    spec ended = best
-    for done, start in earlier {
-      invariant every trip in trips { trip.outbox is none }
-      invariant best >= -200
-      invariant max(best, most_of(descent, trips, now))
-        == max(ended, most_of(descent, earlier[..done], now - 1))
-
-      options = choices(descent, start)
-      spec so_far = max(best, most_of(descent, trips, now))
-      spec outcomes = options.map(choice => descent.next(start, choice.outbox, now - 1))
-      prove most_of(descent, outcomes, now) == most_points(descent, start, now - 1)
-      for tried, choice in options {
-        invariant every trip in trips { trip.outbox is none }
-        invariant best >= -200
-        invariant max(best, most_of(descent, trips, now))
-          == max(so_far, most_of(descent, outcomes[..tried], now))
-
-        var trip = choice
-        trip.advance(descent.canyon, descent.river, now)
-        prove trip == outcomes[tried]
-        if trip.stage == :descending {
-          trips.push_unique(trip)
-        } else {
-          best = max(best, trip.points())
-        }
-      }
+    for trip in trips {
+      if trip.stage != :descending { best = max(best, trip.points()) }
     }
+
+    trips.retain(trip => trip.stage == :descending and trip.points_at_finish() > best)
+    trips = thinned(trips.flat_map(trip => outcomes(descent, trip, now)))
+    now += 1
   }
 
   best
 }
 
-fn choices(descent: Descent, silent: Trip) -> List<Trip> {
-  if not silent.is_in_contact(descent.canyon) { return [silent] }
+// Returns the trip after each thing that the base could do this minute.
+fn outcomes(descent: Descent, trip: Trip, now: Minute) -> List<Trip> {
+  var found: List<Trip> = [outcome(descent, trip, none, now)]
+  if not trip.is_in_contact(descent.canyon) { return found }
 
-  var sent_on = silent, called_out = silent
-  sent_on.send(:go_on)
-  called_out.send(:leave)
-  [silent, sent_on, called_out]
+  found.push(outcome(descent, trip, :go_on, now))
+  found.push(outcome(descent, trip, :leave, now))
+  if trip.may_be_sent(:hold, descent.canyon) { found.push(outcome(descent, trip, :hold, now)) }
+  found
+}
+
+// Returns whether some messages complete a trip with no more holding.
+fn can_finish_by_waits(descent: Descent, from: Trip, minute: Minute) -> Bool {
+  var trips: List<Trip> = [from], now = minute
+  while not trips.is_empty() {
+    trips = thinned(trips.flat_map(trip => outcomes(descent, trip, now)))
+    now += 1
+    if trips.any(trip => trip.stage == :completed) { return true }
+    trips.retain(trip => trip.stage == :descending and not trip.is_holding(descent.canyon))
+  }
+
+  false
 }
 
 pub fn best_possible(day: Day) -> Int {
@@ -90,10 +82,10 @@ pub fn best_possible(day: Day) -> Int {
 }
 
 // Says that some messages would have completed the trip, from the last minute that the group began
-// with orders to go on.
+// without orders to leave. Only a completed trip earns 56 or more, and every one does.
 spec fn could_have_finished(descent: Descent) -> Bool {
-  index = descent.steps.find_last_where(step => step.before.orders == :go_on) else return false
-  most_points(descent, descent.steps[index].before, setting_off + index) == 100
+  index = descent.steps.find_last_where(step => step.before.orders != :leave) else return false
+  most_points(descent, descent.steps[index].before, setting_off + index) >= 56
 }
 
 // Returns a line on how a trip went, or none if it hasn't ended.
@@ -129,15 +121,20 @@ fn closest_call(descent: Descent) -> Text {
     peak = max(peak, descent.river.flow(step.after.cell, minute_of(index)))
   }
 
-  if peak < flood_level / 4 { return "A full trip, in quiet water." }
-  "A full trip, though the water rose to {100 * peak / flood_level}% of a flood."
+  rise = "water rose to {100 * peak / flood_level}% of a flood."
+  match (descent.trip.minutes_held, peak < flood_level / 4) {
+    (0, true) => "A full trip, in quiet water."
+    (0, false) => "A full trip, though the {rise}"
+    (held, true) => "A full trip, {held} min held, in quiet water."
+    (held, false) => "A full trip, {held} min held. The {rise}"
+  }
 }
 
 fn had_they_gone_on(descent: Descent) -> Text {
   claim result.starts_with("A good call") == not could_have_finished(descent)
 
   // This is the step in which the group first heard the LEAVE that it obeyed.
-  index = descent.steps.find_last_where(step => step.before.orders == :go_on)
+  index = descent.steps.find_last_where(step => step.before.orders != :leave)
     else panic("every trip starts with orders to go on")
   undecided = descent.steps[index].before.without_message()
   start = minute_of(index) - 1
@@ -154,10 +151,12 @@ fn had_they_gone_on(descent: Descent) -> Text {
 
   if hurried.stage == :completed {
     "Safe, but if you'd said to continue, they'd have finished."
-  } else if best_points(descent, undecided, start) == completion_points {
+  } else if best_points(descent, undecided, start) < least_completion_points {
+    "A good call. A flood would have caught them at {clock_time(now)}."
+  } else if can_finish_by_waits(descent, undecided, start) {
     "Safe, but with the right waits, they could have finished."
   } else {
-    "A good call. A flood would have caught them at {clock_time(now)}."
+    "Safe, but with a hold, they could have finished."
   }
 }
 

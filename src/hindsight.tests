@@ -1,7 +1,9 @@
 import random { Rng }
 import ./day { Group }
-import ./fixtures { Burst, at, calm_weather, day_with, morning_flood, river_with }
-import ./island { canyon_length, canyons }
+import ./fixtures {
+  Burst, Script, at, calm_weather, day_with, early_flood, morning_flood, river_with,
+}
+import ./island { Cell, canyon_length, canyons }
 import ./radio
 import ./trip { Message }
 import ./week
@@ -17,6 +19,9 @@ fn on_maya(bursts: [Burst], to_maya: Message?) -> Text? {
   verdict(played(bursts, to_maya).descents[0])
 }
 
+// This starts as the morning flood does, but outlasts any hold.
+const lasting_flood = [Burst { ..morning_flood[0], until: 300 }]
+
 expect verdict(day_with([]).descents[0]) is none
 expect on_maya([], none) == "A full trip, in quiet water."
 
@@ -24,7 +29,8 @@ expect on_maya([Burst { slope: 2, from: 104, until: 130, rain: 30 }], none)
   == "A full trip, though the water rose to 75% of a flood."
 
 expect on_maya([], :leave) == "Safe, but if you'd said to continue, they'd have finished."
-expect on_maya(morning_flood, :leave) == "A good call. A flood would have caught them at 09:25."
+expect on_maya(morning_flood, :leave) == "Safe, but with a hold, they could have finished."
+expect on_maya(lasting_flood, :leave) == "A good call. A flood would have caught them at 09:25."
 expect on_maya(morning_flood, none) == "Caught at 09:19, mainly by rain on The Piton at 08:44."
 
 test "calling a group out isn't praised if prompt answers would have outrun the flood" {
@@ -38,12 +44,12 @@ test "calling a group out isn't praised if waiting would have let the flood go b
 }
 
 test "a call is judged from the first LEAVE since the last CONTINUE" {
-  // Only a wait at the first contact point lets this flood go by, and any message ends that wait.
+  // A wait at the first contact point lets this flood go by, and any message ends that wait.
   var day = day_with([Burst { slope: 1, from: at(8, 10), until: at(8, 16), rain: 60 }])
   while day.now < at(8, 8) { day.advance() }
   (second, expected) = each(
     (Message.leave, "Safe, but with the right waits, they could have finished."),
-    (Message.go_on, "A good call. A flood would have caught them at 08:36."),
+    (Message.go_on, "Safe, but with a hold, they could have finished."),
   )
   for message in [Message.leave, second, :leave] {
     day.send(0, message)
@@ -54,9 +60,45 @@ test "a call is judged from the first LEAVE since the last CONTINUE" {
   expect verdict(day.descents[0]) == expected
 }
 
+fn on_script(script: Script) -> Text? { verdict(script.played().descents[script.lane]) }
+
+// This passes the first H from 08:30 through 08:45, and the quick group can't outrun it.
+const cloudburst = [Burst { slope: 2, from: at(8, 8), until: at(8, 24), rain: 40 }]
+
+test "calling a group out isn't praised if a hold would have let the flood go by" {
+  script = Script { messages: [(at(8, 6), :leave)], bursts: cloudburst }
+  expect [at(8, 14), at(8, 15)].map(now => script.descent_at(now).trip.points()) == [0, 5]
+  expect on_script(script) == "Safe, but with a hold, they could have finished."
+}
+
+test "the best score counts a hold at its price, and can be earned" {
+  day = Script { messages: [(at(8, 16), :hold), (at(8, 46), :go_on)], bursts: cloudburst }.played()
+  expect best_possible(day) == day.points() == 85 + 200
+}
+
+test "a call is judged from the first LEAVE since a HOLD" {
+  // From the first LEAVE, the group would have outrun this flood. After its hold, it can't.
+  messages: List<(Minute, Message)> = [(at(9, 4), :leave), (at(9, 10), :hold), (at(9, 44), :leave)]
+  (until, expected) = each(
+    (at(10, 0), "Safe, but with a hold, they could have finished."),
+    (at(11, 30), "A good call. A flood would have caught them at 10:31."),
+  )
+  bursts: List<Burst> = [Burst { slope: 2, from: at(9, 39), until, rain: 40 }]
+  expect on_script(Script { group: :students, lane: 2, messages, bursts }) == expected
+}
+
+test "a verdict gives the minutes that a full trip held, or when a group was lifted out" {
+  var script = Script { messages: [(at(8, 6), :hold)] }
+  expect on_script(script) == "Lifted out at 09:36, after 90 minutes of holding."
+  script.messages.push((at(8, 27), :go_on))
+  expect on_script(script) == "A full trip, 21 min held, in quiet water."
+  script.bursts.push(early_flood)
+  expect on_script(script) == "A full trip, 21 min held. The water rose to 100% of a flood."
+}
+
 test "the best score takes the furthest exit that hurrying can reach" {
   expect best_possible(day_with([])) == 300
-  expect best_possible(played(morning_flood, none)) == 21 + 200
+  expect best_possible(played(lasting_flood, none)) == 21 + 200
 }
 
 test "no messages beat the best score" (seed: Int) {
@@ -65,7 +107,11 @@ test "no messages beat the best score" (seed: Int) {
   var day = copy week.Week.new(seed).today
   while not day.is_over() {
     if rng.below(4) == 0 {
-      day.send(rng.below(3), if rng.below(8) == 0 { :leave } else { :go_on })
+      day.send(rng.below(3), match rng.below(8) {
+        0 => :leave
+        1 => :hold
+        else => :go_on
+      })
     }
 
     day.advance()
@@ -93,7 +139,7 @@ fn caught_at(descent: Descent, heard: Minute, patience: Int) -> Minute? {
   start = descent.step_at(heard).before
   var arrivals: List<Minute> = [heard - 1 - start.minutes_in_cell], caught: Minute? = none
   for cell in start.cell..canyon_length {
-    is_answered = cell == start.cell and start.has_heard
+    is_answered = cell == start.cell and (start.has_heard or start.orders == :hold)
     longest = if descent.canyon.contact_points.has(cell) and not is_answered { patience } else { 0 }
     for arrival in replace(edit arrivals, []) {
       for wait in 0..=longest {
@@ -108,18 +154,90 @@ fn caught_at(descent: Descent, heard: Minute, patience: Int) -> Minute? {
   if arrivals.is_empty() { caught } else { none }
 }
 
-// A flood this short can often be outrun, or waited out.
-fn short_flood(edit rng: Rng) -> Burst {
+// Returns each minute in which a group could move on from a cell, with how long it has to hold for
+// that. Between `arrival` and then, it spends from `fewest` to `most` minutes down in the canyon.
+// Any beyond the fewest are a wait for an answer, so they can't come after a hold.
+fn departures(
+  descent: Descent,
+  cell: Cell,
+  arrival: Minute,
+  fewest: Int,
+  most: Int,
+) -> List<(Minute, Int)> {
+  longest_hold = if descent.canyon.high_ground().has(cell) { 89 } else { 0 }
+  var found = List<(Minute, Int)>(), dry = 0, dry_from_arrival = 0
+  for stay in 0..=most + longest_hold {
+    if stay > 0 and not descent.river.is_flooded(cell, arrival + stay) { dry += 1 }
+    if dry == stay { dry_from_arrival = dry }
+    held = stay - dry_from_arrival.clamp(fewest, most)
+    if dry >= fewest and held <= longest_hold { found.push((arrival + stay + 1, held)) }
+  }
+
+  found
+}
+
+// Another model that works by timetables, with holds. Returns the most points from `heard` on.
+fn best_by_timetable(descent: Descent, heard: Minute) -> Int {
+  start = descent.step_at(heard).before
+  var held_by_arrival = Map.of_pairs([(heard - 1, Int(start.minutes_held))]), best = -200
+  for cell in start.cell..canyon_length {
+    is_answered = cell == start.cell and (start.has_heard or start.orders == :hold)
+    wait = if descent.canyon.contact_points.has(cell) and not is_answered { 8 } else { 0 }
+    left = start.pace - 1 - if cell == start.cell { start.minutes_in_cell } else { 0 }
+    for arrival, held in replace(edit held_by_arrival, Map()) {
+      if descent.canyon.exits.has(cell) { best = cell }
+      if cell > start.cell and descent.river.is_flooded(cell, arrival) { continue }
+      if descent.canyon.high_ground().has(cell) { best = max(best, -50) }
+      for (departure, more) in departures(
+        descent,
+        cell,
+        arrival,
+        max(left, 0),
+        max(left + wait, 0),
+      ) {
+        if held + more < (held_by_arrival.get(departure) else 90) {
+          held_by_arrival[departure] = held + more
+        }
+      }
+    }
+  }
+
+  held_by_arrival.values().min().map(held => 100 - held / 2) else best
+}
+
+fn random_flood(edit rng: Rng, longest: Int) -> Burst {
   from = rng.between(60, 200)
-  Burst { slope: rng.below(3), from, until: from + rng.between(1, 15), rain: 60 }
+  Burst { slope: rng.below(3), from, until: from + rng.between(1, longest), rain: 60 }
+}
+
+test "whatever the floods, the best score is that of the best timetable" (seed: Int) {
+  set_time_limit(120s)
+  var rng = random.new(seed)
+  floods = List.filled_by(rng.between(1, 4), _ => random_flood(edit rng, longest: 70))
+  day = Script {
+    messages: [],
+    group: Group.all[rng.below(3)],
+    lane: rng.below(3),
+    bursts: floods,
+  }.played()
+
+  expect best_possible(day) == day.descents.sum(descent => best_by_timetable(descent, at(8, 1)))
+}
+
+test "being lifted out is the best score if no exit can be reached" {
+  flood = Burst { ..early_flood, until: 300 }
+  expect best_possible(Script { messages: [], bursts: [flood] }.played()) == -50 + 200
 }
 
 test "whatever the floods and the messages, a call is judged by what was still possible" (
   seed: Int,
 ) {
+  set_time_limit(120s)
   var rng = random.new(seed), weather = calm_weather()
   for lane, canyon in canyons {
-    weather.rivers[lane] = river_with(canyon, [short_flood(edit rng)])
+    // A short flood can often be outrun or waited out, and a long one can outlast a hold.
+    longest = if rng.below(3) == 0 { 160 } else { 15 }
+    weather.rivers[lane] = river_with(canyon, [random_flood(edit rng, longest)])
   }
 
   var groups: [Group; 3] = [:club, :students, :family]
@@ -128,7 +246,7 @@ test "whatever the floods and the messages, a call is judged by what was still p
   quietness = rng.between(1, 12)
   while not day.is_over() {
     for lane in 0..3 {
-      if rng.below(quietness) == 0 { day.send(lane, Message.all[rng.below(2)]) }
+      if rng.below(quietness) == 0 { day.send(lane, Message.all[rng.below(3)]) }
     }
 
     day.advance()
@@ -144,6 +262,9 @@ test "whatever the floods and the messages, a call is judged by what was still p
       }
       (_, none) => {
         expect line == "Safe, but with the right waits, they could have finished."
+      }
+      _ if best_by_timetable(descent, heard) > canyon_length => {
+        expect line == "Safe, but with a hold, they could have finished."
       }
       (some(minute), _) => {
         expect line == "A good call. A flood would have caught them at {clock_time(minute)}."

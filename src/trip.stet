@@ -14,6 +14,9 @@ pub const completion_points = 100
 pub const stranding_penalty = 200
 pub const lifting_penalty = 50
 
+// A completed trip earns this after the longest hold, and it's still more than any exit earns.
+pub const least_completion_points = completion_points - (hold_limit - 1) / 2
+
 // The minutes that a group takes over each cell.
 pub type Pace = Int where 3 <= it <= 5
 
