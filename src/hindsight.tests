@@ -125,8 +125,11 @@ test "no messages beat the best score" (seed: Int) {
 fn called_out_at(day: Day, guide: Str) -> Minute {
   var heard: Minute? = none
   for entry in radio.log(day) {
-    if entry.text == "{guide}: Copy, pressing on." { heard = none }
-    if entry.text == "{guide}: Copy, we'll take the next exit." { heard = heard else entry.minute }
+    if entry.text == "{guide}: Copy, we'll take the next exit." {
+      heard = heard else entry.minute
+    } else if entry.text.starts_with("{guide}: Copy") {
+      heard = none
+    }
   }
 
   heard else panic("it wasn't called out")

@@ -2,6 +2,7 @@
 import ./day { Day, Descent, Step }
 import ./gauges
 import ./slope { Minute }
+import ./trip { Message }
 import ./weather { setting_off }
 
 pub type Tone = routine | good | bad
@@ -19,6 +20,13 @@ table water(flow: Int) -> Str {
   0..=4  => "The water's clear."
   5..=19 => "The water's up a little."
   else   => "The water's brown, and loud."
+}
+
+table acknowledgment(message: Message, is_holding: Bool) -> Str {
+  :go_on | _     => "Copy, pressing on."
+  :leave | _     => "Copy, we'll take the next exit."
+  :hold  | true  => "Copy, holding on high ground."
+  :hold  | false => "Copy, making for high ground."
 }
 
 // Returns what's worth logging about the step that ended at `minute`.
@@ -47,17 +55,38 @@ fn guide_says(descent: Descent, step: Step, minute: Minute) -> Text? {
     return "{sky}. {water(descent.river.flow(after.cell, minute))}"
   }
 
+  if has_moved and after.is_holding(descent.canyon) { return "We're on high ground, and holding." }
   if not before.is_in_contact(descent.canyon) { return none }
-  if before.outbox is not none {
-    return if after.orders == :leave {
-      "Copy, we'll take the next exit."
-    } else {
-      "Copy, pressing on."
-    }
+  if before.outbox is some(message) {
+    return acknowledgment(message, after.is_holding(descent.canyon))
   }
 
   has_given_up = has_moved and before.is_waiting_for_word(descent.canyon)
   if has_given_up { "We can't wait any longer. Going on." } else { none }
+}
+
+// Returns the guide's report, if the first flood of a hold is passing at `minute`.
+fn flood_report(descent: Descent, minute: Minute) -> Entry? {
+  cell = descent.step_at(minute).after.cell
+  if not is_above_water(descent, minute) or not descent.river.is_flooded(cell, minute) {
+    return none
+  }
+
+  for earlier in reverse setting_off + 1..minute {
+    if not is_above_water(descent, earlier) { break }
+    if descent.river.is_flooded(cell, earlier) { return none }
+  }
+
+  Entry {
+    minute,
+    text: "{descent.group.guide}: A flood's going by below us. We're all safe up here.",
+  }
+}
+
+// The minute that ends with a group being lifted out is the last of its hold.
+fn is_above_water(descent: Descent, minute: Minute) -> Bool {
+  Step { before, after } = descent.step_at(minute)
+  after.is_holding(descent.canyon) or after.minutes_held > before.minutes_held
 }
 
 // Returns the entries in order of time.
@@ -73,6 +102,7 @@ pub fn log(day: Day) -> List<Entry> {
 
       step = descent.step_at(minute)
       if news(descent, step, minute) is some(entry) { entries.push(entry) }
+      if flood_report(descent, minute) is some(entry) { entries.push(entry) }
     }
   }
 

@@ -1,4 +1,7 @@
-import ./fixtures { Burst, at, calm_weather, day_with, dealt, leaving_seven_falls, morning_flood }
+import ./day { clock_time }
+import ./fixtures {
+  Burst, Script, at, calm_weather, day_with, dealt, early_flood, leaving_seven_falls, morning_flood,
+}
 import ./slope { Sample }
 import ./week { Weekday }
 
@@ -101,4 +104,49 @@ test "the log gives away nothing that's yet to happen" (seed: Int, weekday: Week
   }
 
   expect log(changed) == log(day)
+}
+
+fn about_ines(day: Day) -> List<Text> {
+  log(day)
+    .filter(entry => entry.text.contains("Ines"))
+    .map(entry => "{clock_time(entry.minute)} {entry.text}")
+}
+
+test "the log follows a group that holds, and its guide reports a flood once" {
+  script = Script { messages: [(at(8, 6), :hold), (at(8, 20), :leave)], bursts: [early_flood] }
+  expect about_ines(script.played())[1..] == [
+    "08:07 Ines: Copy, holding on high ground.",
+    "08:07 Ines: A flood's going by below us. We're all safe up here.",
+    "08:21 Ines: Copy, we'll take the next exit.",
+    "08:29 Ines's group has climbed out of Fern Gorge.",
+  ]
+}
+
+test "the log follows a group to high ground, where it makes no call, until it's lifted out" {
+  expect about_ines(Script { messages: [(at(8, 33), :hold)] }.played()).last_items(3) == [
+    "08:34 Ines: Copy, making for high ground.",
+    "08:57 Ines: We're on high ground, and holding.",
+    "10:27 Ines's group has held too long, and is lifted out of Fern Gorge.",
+  ]
+}
+
+// Returns when floods are reported, if one passes the first H for a minute at each of these times.
+fn flood_reports(take messages: List<(Minute, Message)>, floods: [Minute]) -> List<Minute> {
+  bursts = floods.map(minute => Burst { slope: 2, from: minute - 22, until: minute - 21, rain: 40 })
+  log(Script { messages, bursts }.played())
+    .filter(entry => entry.text.contains("A flood's"))
+    .map(entry => entry.minute)
+}
+
+test "just the first flood of each hold is reported, and a repeated HOLD isn't a new one" {
+  floods = [at(8, 10), at(8, 14), at(8, 25), at(8, 30)]
+  expect flood_reports(
+    [(at(8, 6), :hold), (at(8, 12), :hold), (at(8, 20), :go_on), (at(8, 21), :hold)],
+    floods,
+  ) == [at(8, 10), at(8, 25)]
+}
+
+test "a flood is reported in a hold's last minute, and not after the group is lifted out" {
+  expect flood_reports([(at(8, 6), :hold)], [at(9, 36)]) == [at(9, 36)]
+  expect flood_reports([(at(8, 6), :hold)], [at(9, 37)]).is_empty()
 }
