@@ -120,3 +120,6 @@ pub const slowest_trip = Script {
   messages: [(at(8, 22), :hold), (at(9, 51), :go_on)],
   answers_calls: false,
 }
+
+// This passes Fern Gorge's first H from 08:30 through 08:45, and the quick group can't outrun it.
+pub const cloudburst = [Burst { slope: 2, from: at(8, 8), until: at(8, 24), rain: 40 }]

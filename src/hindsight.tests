@@ -1,7 +1,7 @@
 import random { Rng }
 import ./day { Group }
 import ./fixtures {
-  Burst, Script, at, calm_weather, day_with, early_flood, morning_flood, river_with,
+  Burst, Script, at, calm_weather, cloudburst, day_with, early_flood, morning_flood, river_with,
 }
 import ./island { Cell, canyon_length, canyons }
 import ./radio
@@ -61,9 +61,6 @@ test "a call is judged from the first LEAVE since the last CONTINUE" {
 }
 
 fn on_script(script: Script) -> Text? { verdict(script.played().descents[script.lane]) }
-
-// This passes the first H from 08:30 through 08:45, and the quick group can't outrun it.
-const cloudburst = [Burst { slope: 2, from: at(8, 8), until: at(8, 24), rain: 40 }]
 
 test "calling a group out isn't praised if a hold would have let the flood go by" {
   script = Script { messages: [(at(8, 6), :leave)], bursts: cloudburst }

@@ -10,7 +10,7 @@ import ./island { Canyon, canyon_length }
 import ./page { faint, width }
 import ./river { Catchment }
 import ./slope { Minute, Sample }
-import ./trip { Trip }
+import ./trip { Trip, exit_points, hold_limit }
 import ./warning { shows_warning }
 
 pub const height = 6
@@ -43,7 +43,7 @@ pub fn draw(
   var frame = Frame.new((width, height))
   draw_title(edit frame, descent, number, is_selected)
   draw_warning(edit frame, descent, now)
-  draw_canyon(edit frame, descent.canyon)
+  draw_canyon(edit frame, descent.canyon, descent.trip)
   for index, catchment in descent.river.catchments {
     draw_stream(edit frame, catchment, 1 + index, now)
   }
@@ -75,7 +75,7 @@ fn draw_warning(edit frame: Frame, descent: Descent, now: Minute) {
   }
 }
 
-fn draw_canyon(edit frame: Frame, canyon: Canyon) {
+fn draw_canyon(edit frame: Frame, canyon: Canyon, trip: Trip) {
   frame.put(canyon_left, canyon_row, "═".repeat(canyon_length), Style {})
   for point in canyon.contact_points {
     mark = if canyon.high_ground().has(point) { "H" } else { "R" }
@@ -84,11 +84,11 @@ fn draw_canyon(edit frame: Frame, canyon: Canyon) {
 
   for exit in canyon.exits {
     frame.put(canyon_left + exit, canyon_row, "E", exit_style)
-    frame.put(canyon_left + exit - 1, canyon_row + 1, "+{trip.exit_points(exit)}", faint)
+    frame.put(canyon_left + exit - 1, canyon_row + 1, "+{exit_points(exit)}", faint)
   }
 
   frame.put(width - 1, canyon_row, "⚑", exit_style)
-  frame.put(width - 4, canyon_row + 1, "+{trip.completion_points}", faint)
+  frame.put(width - 4, canyon_row + 1, "+{trip.points_at_finish()}".pad_start(4), faint)
 }
 
 // Returns the column in which this minute's rain is drawn.
@@ -182,6 +182,10 @@ fn status_line(descent: Descent) -> (Text, Style) {
     :stranded => ("STRANDED on a ledge. {trip.points()}", Style { color: :red, bold: true })
     :descending if trip.minutes_to_exit(descent.canyon) is some(minutes) =>
       ("Making for the exit, {minutes} min away", Style {})
+    :descending if trip.minutes_to_high_ground(descent.canyon) is some(minutes) =>
+      ("Making for high ground, {minutes} min away", Style {})
+    :descending if trip.is_holding(descent.canyon) =>
+      ("Holding on high ground, {hold_limit - trip.minutes_held} min left", contact_style)
     :descending if trip.is_waiting_for_word(descent.canyon) => {
       minutes = trip.minutes_left_in_cell(descent.canyon)
       (" ON THE RADIO, going on in {minutes} min ", Style { ..contact_style, reverse: true })
@@ -210,7 +214,7 @@ fn message_line(descent: Descent) -> (Text, Style) {
     some(message) if can_arrive => ("{message.word} sent, not heard yet", Style { color: :yellow })
     some(:leave) if trip.orders == :leave => heard
     some(message) => ("{message.word} can't reach them", Style { color: :red })
-    none if trip.has_heard or trip.orders == :leave => heard
+    none if trip.has_heard or trip.orders != :go_on => heard
     none => ("", faint)
   }
 }

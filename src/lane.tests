@@ -1,5 +1,8 @@
 import ./day { Day, Group }
-import ./fixtures { Burst, at, calm_weather, day_with, dealt, leaving_seven_falls, morning_flood }
+import ./fixtures {
+  Burst, Script, at, calm_weather, cloudburst, day_with, dealt, leaving_seven_falls, morning_flood,
+  slowest_trip,
+}
 import ./pictures { cells, shows_warning_above }
 import ./week { Weekday }
 
@@ -290,5 +293,45 @@ test "the title says WARNING just when a yellow or red bar is above the group or
     frame = draw(descent, 1, day.now, true)
     expect row_of(frame, 0).contains("WARNING")
       == (descent.trip.stage == :descending and shows_warning_above(frame, canyon_row))
+  }
+}
+
+test "a holding group shows the minutes that it has left, and the flag what it can still earn" {
+  script = Script { messages: [(at(8, 6), :hold)] }
+  expect fern_gorge(script.day_at(at(8, 27))).lines()[4..] == [
+    " Holding on high ground, 69 min left       ╘═@══E═══╧═R══E════H═E╧═══R══E══════⚑",
+    " HOLD heard                                    +5       +14    +21     +29   +90",
+  ]
+  expect fern_gorge(script.day_at(at(9, 35))).contains("1 min left")
+  expect fern_gorge(script.day_at(at(9, 36)))
+    .contains(" Lifted out. -50                           ╘═↑══E")
+}
+
+test "a group that's making for high ground has a countdown all the way" {
+  var day = Script { messages: [(at(8, 33), :hold)] }.day_at(at(8, 34))
+  for minutes in reverse 1..24 {
+    expect fern_gorge(day).contains("Making for high ground, {minutes} min away")
+    expect fern_gorge(day).contains("HOLD heard")
+    day.advance()
+  }
+
+  expect day.now == at(8, 57) and fern_gorge(day).contains("Holding on high ground, 90 min left")
+}
+
+test "a holding group has a WARNING from the first heavy rain until its water has gone by" {
+  var day = Script { messages: [(at(8, 6), :hold)], bursts: cloudburst }.day_at(at(8, 7))
+  while day.now < at(9, 0) {
+    expect fern_gorge(day).lines()[0].contains("WARNING") == (at(8, 8) <= day.now <= at(8, 45))
+    day.advance()
+  }
+}
+
+test "the gauges and the replay work to the end of the slowest trip" {
+  day = slowest_trip.played()
+  river = dealt(42, :thursday).descents[0].river
+  for minute in at(12, 0)..=at(13, 1) {
+    descent = Descent { ..day.as_of(minute).descents[0], river }
+    drawn = draw(descent, 1, minute, false, shows_water: true).text()
+    expect drawn.count("%") == 3 and drawn.contains("completed. +56") == (minute == at(13, 1))
   }
 }
