@@ -27,7 +27,9 @@ pub fn watching(app: App) -> Frame {
   for index, descent in day.descents {
     // The river itself is hidden for as long as there's a decision to make about it.
     shows_water = descent.trip.stage != :descending
-    drawn = lane.draw(descent, index + 1, day.now, index == app.selected, shows_water)
+    is_hold_refused = app.refused_hold == index
+    drawn =
+      lane.draw(descent, index + 1, day.now, index == app.selected, shows_water, is_hold_refused)
     frame.put_frame(0, lanes_top + index * lane.height, drawn)
   }
 
@@ -36,6 +38,7 @@ pub fn watching(app: App) -> Frame {
     ("1-3", "group"),
     ("c", "continue"),
     ("l", "leave"),
+    ("h", "hold"),
     ("space", if app.is_paused { "resume" } else { "pause" }),
     ("f", if app.is_fast { "slower" } else { "faster" }),
     ("?", "help"),

@@ -39,10 +39,11 @@ pub fn draw(
   now: Minute,
   is_selected: Bool,
   shows_water: Bool = false,
+  is_hold_refused: Bool = false,
 ) -> Frame {
   var frame = Frame.new((width, height))
   draw_title(edit frame, descent, number, is_selected)
-  draw_warning(edit frame, descent, now)
+  draw_notices(edit frame, descent, now, is_hold_refused)
   draw_canyon(edit frame, descent.canyon, descent.trip)
   for index, catchment in descent.river.catchments {
     draw_stream(edit frame, catchment, 1 + index, now)
@@ -57,7 +58,7 @@ pub fn draw(
   draw_group(edit frame, descent.trip)
   (status, status_style) = status_line(descent)
   frame.put(1, canyon_row, status, status_style)
-  (message, message_style) = message_line(descent)
+  (message, message_style) = message_line(descent, is_hold_refused)
   frame.put(1, canyon_row + 1, message, message_style)
   frame
 }
@@ -69,8 +70,14 @@ fn draw_title(edit frame: Frame, descent: Descent, number: Int, is_selected: Boo
   frame.append(" {descent.group.guide}'s {descent.group.guests} ", Style { dim: not is_selected })
 }
 
-fn draw_warning(edit frame: Frame, descent: Descent, now: Minute) {
-  if descent.trip.stage == :descending and shows_warning(descent.river, descent.trip.cell, now) {
+fn draw_notices(edit frame: Frame, descent: Descent, now: Minute, is_hold_refused: Bool) {
+  if descent.trip.stage != :descending { return }
+
+  if is_hold_refused {
+    frame.put(width - 33, 0, " No high ground ahead ", Style { color: :red })
+  }
+
+  if shows_warning(descent.river, descent.trip.cell, now) {
     frame.put(width - 10, 0, " WARNING ", warning_style)
   }
 }
@@ -205,7 +212,7 @@ fn whats_next(descent: Descent) -> Text {
   }
 }
 
-fn message_line(descent: Descent) -> (Text, Style) {
+fn message_line(descent: Descent, is_hold_refused: Bool) -> (Text, Style) {
   trip = descent.trip
   if trip.stage != :descending { return ("", faint) }
   can_arrive = trip.can_be_reached(descent.canyon)
@@ -214,6 +221,7 @@ fn message_line(descent: Descent) -> (Text, Style) {
     some(message) if can_arrive => ("{message.word} sent, not heard yet", Style { color: :yellow })
     some(:leave) if trip.orders == :leave => heard
     some(message) => ("{message.word} can't reach them", Style { color: :red })
+    none if is_hold_refused and not can_arrive => ("HOLD can't reach them", Style { color: :red })
     none if trip.has_heard or trip.orders != :go_on => heard
     none => ("", faint)
   }

@@ -95,6 +95,7 @@ fn watch(edit app: App) {
   if ui.is_pressed(:down) { app.move_selection(1) }
   if is_letter('c') { app.send(:go_on) }
   if is_letter('l') { app.send(:leave) }
+  if is_letter('h') { app.send(:hold) }
   if is_letter('f') { app.toggle_fast() }
   if ui.is_pressed(:char(' ')) { app.toggle_pause() }
 
