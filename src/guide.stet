@@ -1,10 +1,10 @@
 // The page that explains how to play.
 import extra/tui { Frame, Style }
 import ./gauges { Severity, hut_interval }
-import ./lane { contact_style, exit_style, severity_color }
+import ./lane { contact_style, exit_style, severity_color, warning_style }
 import ./page { faint, put_keys, strong }
 import ./river { flood_level }
-import ./trip { completion_points, radio_wait, stranding_penalty }
+import ./trip { completion_points, hold_limit, lifting_penalty, radio_wait, stranding_penalty }
 
 // Writes a symbol in the margin, and lines of text beside it.
 fn explain(edit frame: Frame, row: Int, symbol: Str, style: Style, lines: [Str]) {
@@ -33,28 +33,35 @@ pub fn draw() -> Frame {
     "A dead gauge. A hut phones in the missing readings every {hut_interval} minutes.",
   ])
 
-  frame.put(1, 9, "The canyon", strong)
-  explain(edit frame, 10, "@", Style { bold: true, reverse: true }, [
+  frame.put(1, 8, "The canyon", strong)
+  explain(edit frame, 9, "@", Style { bold: true, reverse: true }, [
     "Your group. Water moves three to five times as fast as it does.",
   ])
-  explain(edit frame, 11, "R", contact_style, [
-    "Radio contact, the only place where a message arrives. A group waits",
-    "here an extra {radio_wait} minutes for one. CONTINUE saves it that time.",
+  explain(edit frame, 10, "R", contact_style, [
+    "Radio contact. A message arrives only here or at an H. A group waits",
+    "an extra {radio_wait} minutes for one. CONTINUE saves it that time.",
   ])
-  explain(edit frame, 13, "E", exit_style, [
+  explain(edit frame, 12, "H", contact_style, [
+    "High ground. HOLD keeps a group safe here, or sends it nonstop to the",
+    "next H. CONTINUE or LEAVE brings it down, even into a flood. When its",
+    "holds total {hold_limit} minutes, it's lifted out, which costs {lifting_penalty}.",
+  ])
+  explain(edit frame, 15, "E", exit_style, [
     "An exit, worth a few points. LEAVE sends a group nonstop to the next.",
   ])
-  explain(edit frame, 14, "⚑", exit_style, [
-    "A completed trip earns {completion_points}. A group that a flood strands costs {stranding_penalty}.",
+  explain(edit frame, 16, "⚑", exit_style, [
+    "A full trip earns {completion_points}, less 1 per 2 min held. A stranding costs {stranding_penalty}.",
   ])
 
-  frame.put(1, 16, "The call", strong)
-  explain(edit frame, 17, "", faint, [
-    "At each R, ask whether they can reach the exit after the next R, or",
-    "the finish. Rain that's still building will be worse by then.",
-    "",
-    "If no group ever goes on with a heavy or flooding bar above it or to",
-    "its left, nobody will be stranded. But many of those bars are bluffs.",
+  frame.put(1, 17, "The call", strong)
+  explain(edit frame, 18, "", faint, [
+    "Ask whether they can reach an H, the exit after the next R, or the",
+    "finish. Rain that's still building will be worse by then.",
+  ])
+  explain(edit frame, 20, "WARNING", warning_style, [
+    "A heavy or flooding bar is above the group or to its left. Many are",
+    "bluffs. Nobody is stranded if, while it shows, no group gives up its",
+    "wait, hears CONTINUE, hears HOLD at an R, or comes down from a hold.",
   ])
   put_keys(edit frame, [("enter", "go on"), ("q", "quit")])
   frame

@@ -1,3 +1,9 @@
 test "no line of the guide runs into the edge of the screen" {
   for line in draw().text().lines() { expect line.char_count() < page.width }
 }
+
+test "the guide explains holding, its price and the warning, above its keys" {
+  text = draw().text()
+  expect text.contains(each("H  High ground", "90 minutes", "costs 50", "1 per 2 min", "WARNING"))
+  expect text.lines()[23].trim() == "enter go on  q quit"
+}

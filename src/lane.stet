@@ -23,7 +23,7 @@ const bars = ["▁", "▂", "▃", "▄", "▅", "▆", "▇", "█"]
 
 pub const contact_style = Style { color: :magenta, bold: true }
 pub const exit_style = Style { color: :green, bold: true }
-const warning_style = Style { color: :yellow, bold: true, reverse: true }
+pub const warning_style = Style { color: :yellow, bold: true, reverse: true }
 
 pub table severity_color(severity: Severity) -> Color {
   :light    => :cyan
