@@ -73,6 +73,7 @@ pub proof fn leaving_adds_no_danger(descent: Descent, leaving: Trip, other: Trip
   require leaving.stage == :descending, other.stage == :descending, leaving.orders == :leave
   require leaving.pace == other.pace, leaving.cell == other.cell
   require leaving.minutes_in_cell == other.minutes_in_cell
+  require leaving.minutes_held == other.minutes_held, other.orders != :hold
   decreases leaving.most_minutes_left()
   claim if can_strand(descent, leaving, now) { can_strand(descent, other, now) }
 
@@ -85,6 +86,28 @@ pub proof fn leaving_adds_no_danger(descent: Descent, leaving: Trip, other: Trip
   }
 }
 
+// A group that has held for longer meets no flood that another in its place couldn't meet. So the
+// dealer need only follow the one that has held for least.
+pub proof fn holding_adds_no_danger(descent: Descent, less: Trip, more: Trip, now: Int) {
+  require less.covers(more)
+  decreases more.most_minutes_left()
+  claim if can_strand(descent, more, now) { can_strand(descent, less, now) }
+
+  if more.stage != :descending { return }
+  prove every message: Message? {
+    if can_strand(descent, descent.next(more, message, now), now + 1) {
+      can_strand(descent, descent.next(less, message, now), now + 1)
+    }
+  } by {
+    holding_adds_no_danger(
+      descent,
+      descent.next(less, message, now),
+      descent.next(more, message, now),
+      now + 1,
+    )
+  }
+}
+
 // A group's fate depends on its canyon and its river, and not on the record or on the outbox.
 proof fn same_canyon_same_danger(one: Descent, other: Descent, trip: Trip, same: Trip, now: Int) {
   require one.canyon == other.canyon, one.river == other.river
@@ -92,26 +115,16 @@ proof fn same_canyon_same_danger(one: Descent, other: Descent, trip: Trip, same:
   decreases trip.most_minutes_left()
   claim can_strand(one, trip, now) == can_strand(other, same, now)
 
-  if trip.stage == :descending {
+  if trip.stage != :descending { return }
+  prove every message: Message? {
+    can_strand(one, one.next(trip, message, now), now + 1)
+      == can_strand(other, other.next(same, message, now), now + 1)
+  } by {
     same_canyon_same_danger(
       one,
       other,
-      one.next(trip, none, now),
-      other.next(same, none, now),
-      now + 1,
-    )
-    same_canyon_same_danger(
-      one,
-      other,
-      one.next(trip, :go_on, now),
-      other.next(same, :go_on, now),
-      now + 1,
-    )
-    same_canyon_same_danger(
-      one,
-      other,
-      one.next(trip, :leave, now),
-      other.next(same, :leave, now),
+      one.next(trip, message, now),
+      other.next(same, message, now),
       now + 1,
     )
   }

@@ -49,6 +49,34 @@ fn careful_outcomes(descent: Descent, trip: Trip, now: Minute, warned: [Cell]) -
   outcomes
 }
 
+// Returns the ways that these trips could stand a careful minute later, without those that add no
+// danger.
+fn after_careful_minute(descent: Descent, trips: [Trip], now: Minute) -> List<Trip> {
+  proved require every trip in trips { trip.stage == :descending }
+  claim (any trip in trips { care.can_strand(descent, trip, now) })
+    == any next in result { care.can_strand(descent, next, now + 1) }
+
+  warned = descent.canyon.contact_points.filter(point => shows_warning(descent.river, point, now))
+  outcomes = trips.flat_map(trip => careful_outcomes(descent, trip, now, warned))
+  prove every trip in trips {
+    every next in careful_outcomes(descent, trip, now, warned) { outcomes.has(next) }
+  }
+
+  prove (any trip in trips { care.can_strand(descent, trip, now) })
+    == any next in outcomes { care.can_strand(descent, next, now + 1) }
+  prove every less: Trip {
+    every more: Trip {
+      if less.covers(more) and care.can_strand(descent, more, now + 1) {
+        care.can_strand(descent, less, now + 1)
+      }
+    }
+  } by {
+    care.holding_adds_no_danger(descent, less, more, now + 1)
+  }
+
+  thinned(outcomes)
+}
+
 // Follows every way that a careful player could handle the descent.
 fn is_safe_with_care(descent: Descent, start: Minute) -> Bool {
   proved require descent.trip.stage == :descending
@@ -60,8 +88,7 @@ fn is_safe_with_care(descent: Descent, start: Minute) -> Bool {
     invariant every trip in trips { trip.stage == :descending }
     invariant is_unsafe == any trip in trips { care.can_strand(descent, trip, now) }
 
-    warned = descent.canyon.contact_points.filter(point => shows_warning(descent.river, point, now))
-    trips = thinned(trips.flat_map(trip => careful_outcomes(descent, trip, now, warned)))
+    trips = after_careful_minute(descent, trips, now)
     now += 1
     if trips.any(trip => trip.stage == :stranded) { return false }
     trips.retain(trip => trip.stage == :descending)

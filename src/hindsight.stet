@@ -3,13 +3,14 @@ import ./day { Day, Descent, clock_time }
 import ./river { flood_level }
 import ./search { outcome, thinned }
 import ./slope { Minute }
-import ./trip { Trip, hold_limit, least_completion_points, stranding_penalty }
+import ./trip { Message, Trip, hold_limit, least_completion_points, stranding_penalty }
 import ./weather { setting_off }
 
 // Returns the most points that a trip can still earn, whatever is sent or not in each minute.
 spec fn most_points(descent: Descent, trip: Trip, now: Int) -> Int {
   decreases trip.most_minutes_left()
   claim -200 <= result <= 100
+  claim result <= trip.points_at_finish()
 
   if trip.stage != :descending { return trip.points() }
   silent = most_points(descent, descent.next(trip, none, now), now + 1)
@@ -22,14 +23,45 @@ spec fn most_points(descent: Descent, trip: Trip, now: Int) -> Int {
 
 spec fn most_of(descent: Descent, trips: [Trip], now: Int) -> Int {
   claim result >= -200 and every trip in trips { most_points(descent, trip, now) <= result }
+  claim result == -200 or any trip in trips { most_points(descent, trip, now) == result }
 
   last = trips.last() else return -200
   max(most_of(descent, trips[..trips.size - 1], now), most_points(descent, last, now))
 }
 
+// A holding group can always wait to be lifted out.
+proof fn holding_limits_the_loss(descent: Descent, trip: Trip, now: Int) {
+  require trip.is_holding(descent.canyon) or trip.stage == :lifted_out
+  decreases trip.most_minutes_left()
+  claim most_points(descent, trip, now) >= -50
+
+  if trip.stage == :descending {
+    holding_limits_the_loss(descent, descent.next(trip, none, now), now + 1)
+  }
+}
+
+// This is why the search need only follow the trip that has held for least.
+proof fn less_held_earns_no_less(descent: Descent, less: Trip, more: Trip, now: Int) {
+  require less.covers(more)
+  decreases more.most_minutes_left()
+  claim most_points(descent, less, now) >= most_points(descent, more, now)
+
+  if more.stage != :descending { return }
+  prove every message: Message? {
+    most_points(descent, descent.next(less, message, now), now + 1)
+      >= most_points(descent, descent.next(more, message, now), now + 1)
+  } by {
+    (next_less, next_more) = (descent.next(less, message, now), descent.next(more, message, now))
+    if next_more.stage == :lifted_out {
+      holding_limits_the_loss(descent, next_less, now + 1)
+    } else {
+      less_held_earns_no_less(descent, next_less, next_more, now + 1)
+    }
+  }
+}
+
 // Returns the most points that any messages could have earned, from how a trip stood at a minute.
 fn best_points(descent: Descent, from: Trip, minute: Minute) -> Int {
-  proved require from.outbox is none
   claim result == most_points(descent, from, minute)
 
   var trips: List<Trip> = [from], now = minute
@@ -38,20 +70,54 @@ fn best_points(descent: Descent, from: Trip, minute: Minute) -> Int {
     invariant best >= -200
     invariant max(best, most_of(descent, trips, now)) == most_points(descent, from, minute)
 
-    for trip in trips {
+    for done, trip in trips {
+      invariant best >= -200
+      invariant max(best, most_of(descent, trips, now)) == most_points(descent, from, minute)
+      invariant every ended in trips[..done] {
+        ended.stage == :descending or ended.points() <= best
+      }
+
       if trip.stage != :descending { best = max(best, trip.points()) }
     }
 
     trips.retain(trip => trip.stage == :descending and trip.points_at_finish() > best)
-    trips = thinned(trips.flat_map(trip => outcomes(descent, trip, now)))
+    trips = after_any_minute(descent, trips, now)
     now += 1
   }
 
   best
 }
 
+// Returns the ways that these trips could stand a minute later, without those that can earn no more
+// than another.
+fn after_any_minute(descent: Descent, trips: [Trip], now: Minute) -> List<Trip> {
+  proved require every trip in trips { trip.stage == :descending }
+  claim most_of(descent, result, now + 1) == most_of(descent, trips, now)
+
+  found = trips.flat_map(trip => outcomes(descent, trip, now))
+  prove every trip in trips {
+    every next in outcomes(descent, trip, now) { found.has(next) }
+  }
+
+  prove most_of(descent, found, now + 1) == most_of(descent, trips, now)
+  prove every less: Trip {
+    every more: Trip {
+      if less.covers(more) {
+        most_points(descent, less, now + 1) >= most_points(descent, more, now + 1)
+      }
+    }
+  } by {
+    less_held_earns_no_less(descent, less, more, now + 1)
+  }
+
+  thinned(found)
+}
+
 // Returns the trip after each thing that the base could do this minute.
 fn outcomes(descent: Descent, trip: Trip, now: Minute) -> List<Trip> {
+  proved require trip.stage == :descending
+  claim most_of(descent, result, now + 1) == most_points(descent, trip, now)
+
   var found: List<Trip> = [outcome(descent, trip, none, now)]
   if not trip.is_in_contact(descent.canyon) { return found }
 
@@ -63,9 +129,11 @@ fn outcomes(descent: Descent, trip: Trip, now: Minute) -> List<Trip> {
 
 // Returns whether some messages complete a trip with no more holding.
 fn can_finish_by_waits(descent: Descent, from: Trip, minute: Minute) -> Bool {
+  require from.stage == :descending
+
   var trips: List<Trip> = [from], now = minute
   while not trips.is_empty() {
-    trips = thinned(trips.flat_map(trip => outcomes(descent, trip, now)))
+    trips = after_any_minute(descent, trips, now)
     now += 1
     if trips.any(trip => trip.stage == :completed) { return true }
     trips.retain(trip => trip.stage == :descending and not trip.is_holding(descent.canyon))

@@ -5,7 +5,6 @@ import ./fixtures {
 }
 import ./island { Cell, canyon_length, canyons }
 import ./radio
-import ./trip { Message }
 import ./week
 
 fn played(bursts: [Burst], to_maya: Message?) -> Day {
