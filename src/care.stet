@@ -37,6 +37,14 @@ pub spec fn is_careful(descent: Descent, trip: Trip, message: Message?, now: Int
   }
 }
 
+// Care never asks the impossible. HOLD is careful on high ground, and so is leaving a group to hold
+// there. For any other group, LEAVE is.
+pub proof fn care_is_always_possible(descent: Descent, trip: Trip, now: Int) {
+  require trip.stage == :descending
+  claim if descent.canyon.high_ground().has(trip.cell) { is_careful(descent, trip, :hold, now) }
+  claim is_careful(descent, trip, if trip.is_holding(descent.canyon) { none } else { :leave }, now)
+}
+
 // Says that the group could end up stranded, though every minute from `now` is played with care.
 pub spec fn can_strand(descent: Descent, trip: Trip, now: Int) -> Bool {
   decreases trip.most_minutes_left()

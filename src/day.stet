@@ -28,6 +28,8 @@ pub fn Descent.step_at(self, minute: Minute) -> Step { @steps[minute - setting_o
 
 // Returns whether the group is waiting on the radio, and the base has nothing on its way to it.
 pub fn Descent.needs_answer(self) -> Bool {
+  claim if @trip.orders == :hold { not result }
+
   @trip.is_waiting_for_word(@canyon) and @trip.outbox is none
 }
 

@@ -58,6 +58,33 @@ test "a player who heeds the colors strands nobody, however they dawdle" (seed: 
   expect day.descents.all(descent => descent.trip.stage != :stranded)
 }
 
+test "a player who goes by WARNING alone strands nobody, however they hold" (
+  seed: Int,
+  weekday: Weekday,
+) {
+  set_time_limit(120s)
+  var rng = random.new(seed), day = dealt(seed, weekday)
+  patience = rng.between(1, 40)
+  while not day.is_over() {
+    for lane_index in 0..3 {
+      descent = day.descents[lane_index]
+      if not descent.trip.is_in_contact(descent.canyon) { continue }
+      ways: List<Message?> = if lane.draw(descent, 1, day.now, false).text().contains("WARNING") {
+        ways_to_heed(descent)
+      } else {
+        [none, :go_on, :hold]
+      }
+
+      if not descent.needs_answer() and rng.below(patience) > 0 { continue }
+      if ways[rng.below(ways.size)] is some(message) { day.send(lane_index, message) }
+    }
+
+    day.advance()
+  }
+
+  expect day.descents.all(descent => descent.trip.stage != :stranded)
+}
+
 // Returns whether any way of heeding the colors strands the group. The player may do anything in a
 // minute of contact, except let the group go on or come down while it looks dangerous. Unlike the
 // dealer, this follows every message and every length of hold.
