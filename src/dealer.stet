@@ -58,9 +58,6 @@ fn after_careful_minute(descent: Descent, trips: [Trip], now: Minute) -> List<Tr
 
   warned = descent.canyon.contact_points.filter(point => shows_warning(descent.river, point, now))
   outcomes = trips.flat_map(trip => careful_outcomes(descent, trip, now, warned))
-  prove every trip in trips {
-    every next in careful_outcomes(descent, trip, now, warned) { outcomes.has(next) }
-  }
 
   prove (any trip in trips { care.can_strand(descent, trip, now) })
     == any next in outcomes { care.can_strand(descent, next, now + 1) }
@@ -85,7 +82,6 @@ fn is_safe_with_care(descent: Descent, start: Minute) -> Bool {
   spec is_unsafe = care.can_strand(descent, descent.trip, start)
   var trips: List<Trip> = [descent.trip], now = start
   while not trips.is_empty() {
-    invariant every trip in trips { trip.stage == :descending }
     invariant is_unsafe == any trip in trips { care.can_strand(descent, trip, now) }
 
     trips = after_careful_minute(descent, trips, now)

@@ -71,7 +71,6 @@ fn best_points(descent: Descent, from: Trip, minute: Minute) -> Int {
     invariant max(best, most_of(descent, trips, now)) == most_points(descent, from, minute)
 
     for done, trip in trips {
-      invariant best >= -200
       invariant max(best, most_of(descent, trips, now)) == most_points(descent, from, minute)
       invariant every ended in trips[..done] {
         ended.stage == :descending or ended.points() <= best
@@ -95,9 +94,6 @@ fn after_any_minute(descent: Descent, trips: [Trip], now: Minute) -> List<Trip> 
   claim most_of(descent, result, now + 1) == most_of(descent, trips, now)
 
   found = trips.flat_map(trip => outcomes(descent, trip, now))
-  prove every trip in trips {
-    every next in outcomes(descent, trip, now) { found.has(next) }
-  }
 
   prove most_of(descent, found, now + 1) == most_of(descent, trips, now)
   prove every less: Trip {
