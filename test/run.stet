@@ -13,6 +13,15 @@ fn wait_for(terminal: net.Conn, edit screen: tui.Pane, text: Str) {
   }
 }
 
+// Presses a key, whose effect has to be on show within a second.
+fn press_for(terminal: net.Conn, edit screen: tui.Pane, key: Str, text: Str) {
+  start = Clock.monotonic()
+  terminal.add(key.bytes)
+  wait_for(terminal, edit screen, text)
+  taken = Clock.monotonic() - start
+  if taken >= 1s { panic("it took {taken} to show {text}") }
+}
+
 fn main() {
   program = settings.program("PROGRAM") else panic("PROGRAM isn't set")
   options = exec.Start {
@@ -35,9 +44,20 @@ fn main() {
   // Whatever the weather, groups that are called out at once reach their first exits.
   terminal.add("f1l2l3l".bytes)
   wait_for(terminal, edit screen, "Today 22 of a possible")
-  terminal.add("\r".bytes)
-  wait_for(terminal, edit screen, "Day 2 of 5    Score 22")
-  terminal.add("q".bytes)
+  for day in 2..=5 {
+    press_for(terminal, edit screen, "\r", "Day {day} of 5    Score {22 * (day - 1)}")
+
+    // On Friday, every group holds until it's lifted out.
+    (keys, points) = if day == 5 { ("\r1h2h3h", -150) } else { ("\r1l2l3l", 22) }
+    terminal.add(keys.bytes)
+    wait_for(terminal, edit screen, "Today {points} of a possible")
+
+    // A step of the replay works out the whole evening again.
+    press_for(terminal, edit screen, "\x1b[D", "REPLAY")
+  }
+
+  press_for(terminal, edit screen, "\r", "You scored -62 of a possible")
+  terminal.add("\r\rq".bytes)
   wait_for(terminal, edit screen, "Quit, and give up this week?")
   terminal.add("y".bytes)
 
