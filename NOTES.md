@@ -5,8 +5,7 @@
   last H, where the ticket's rule is "No high ground ahead". Both are true, so both are shown, and
   nothing is sent. Should one of them go?
 - In that case the group "holds from 09:24". HOLD travels like any message, so it's heard in the
-  minute from 09:24 to 09:25, which is the first one held. A flood that's in the cell at 09:24 still
-  strands the group. Only one that has already heard HOLD is safe as it arrives.
+  minute from 09:24 to 09:25, which is the first one held. The status says "Holding" from 09:25.
 - "A further hold" is taken to include staying up for longer. So if LEAVE brought a group down that
   could only have finished by holding on, the verdict is "with a hold", and not "with the right waits".
 
@@ -37,7 +36,8 @@
 - A completed trip earns 100, less one for every two whole minutes held. When its holds total 90
   minutes, the group is lifted out, which costs 50 and isn't a stranding.
 - Past the last H, h sends nothing and leaves a waiting message alone. "No high ground ahead" stays
-  on that group's title line until the next c, l or h, or the end of its trip.
+  on that group's title line until it's next sent a message, or its trip ends. If it was out of reach
+  too, and no message is waiting, "HOLD can't reach them" is shown as well.
 - The guide reports the first flood to pass during each hold. A repeated HOLD doesn't start a new one.
 - Holding at an H is always careful. With a warning on show, it's careless to let a group hear HOLD
   at an R, or to bring a holding group down by either message.

@@ -1,5 +1,5 @@
 // The state of the interface, and what the player can do to it.
-import ./day { Descent, Lane }
+import ./day { Lane, Refusal }
 import ./slope { Minute }
 import ./trip { Message }
 import ./weather { setting_off }
@@ -14,8 +14,8 @@ pub type App {
   pub readonly is_reading_guide: Bool = false,
   pub readonly is_asked_to_quit: Bool = false,
   pub readonly selected: Lane = 0,
-  // The group that the player's latest message was for, if it was a HOLD that couldn't be sent.
-  pub readonly refused_hold: Lane? = none,
+  // For each group, why today's latest message to it wasn't sent, or none if it was.
+  pub readonly refusals: [Refusal?; 3] = [none; 3],
   pub readonly is_paused: Bool = false,
   pub readonly is_fast: Bool = false,
   // The minute that the evening's replay is showing.
@@ -50,7 +50,7 @@ pub fn App.proceed(edit self) {
 
   match @screen {
     :title => (@screen, @is_reading_guide) = (:morning, true)
-    :morning => (@screen, @refused_hold) = (:watching, none)
+    :morning => (@screen, @refusals) = (:watching, [none; 3])
     :watching => {}
     :evening => @screen = if @week.start_next_day() { :morning } else { :results }
     :results => self = App { week: Week.new(@week.seed +% 1), screen: :morning }
@@ -79,11 +79,10 @@ pub spec fn App.shows_gauges(self) -> Bool {
 pub fn App.send(edit self, message: Message) {
   proved require @shows_gauges()
   claim @week.today.is_after_sending(old @week.today, @selected, message)
-  claim self == App { ..old self, week: @week, refused_hold: @refused_hold }
+  claim self == App { ..old self, week: @week, refusals: @refusals }
   claim @week.score() == (old @week).score()
 
-  Descent { trip, canyon, .. } = @week.today.descents[@selected]
-  @refused_hold = if trip.may_be_sent(message, canyon) { none } else { @selected }
+  @refusals[@selected] = @week.today.descents[@selected].refusal(message)
   @week.send(@selected, message)
 }
 

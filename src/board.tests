@@ -64,3 +64,13 @@ test "the evening puts each trip's points and whole verdict beside its guide" {
 test "the legend names every mark, and fits" {
   expect watching(played_until(at(8, 0))).text().lines()[1].ends_with("R radio H high E exit")
 }
+
+test "a HOLD that wasn't sent doesn't later hide that a LEAVE was heard" {
+  var app = played_until(at(9, 25))
+  app.select(0)
+  app.send(:leave)
+  app.send(:hold)
+  while app.week.today.descents[0].trip.cell < 28 { app.tick() }
+  shown = lane_on(watching(app), 0)
+  expect shown.contains("No high ground ahead") and shown.contains("LEAVE heard")
+}
