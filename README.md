@@ -1,22 +1,29 @@
 # Rain Above the Canyon
 
 A terminal game. Three guided groups are descending three sunny canyons, and only you can see the
-rain gauges on the mountain above them. Let them finish, or call them out before the water comes.
-A game is a week of five days, and takes ten to fifteen minutes.
+rain gauges on the mountain above them. Let them finish, hold them on high ground, or call them out
+before the water comes. A game is a week of five days, and takes ten to fifteen minutes.
 
 ```
-━ 1 Fern Gorge  Ines's climbing club (quick) ━━━━━━━━━━━━━━━━━━━━━━━━━━━━━━━━━━━
+━ 1 Fern Gorge  Ines's climbing club (quick) ━━━━━━━━━━━━━━━━━━━━━━━━━ WARNING ━
  Mossback     5  74%  · · · · · · ▲▁▁▁▂▂▂▂▂▂▃▃▃▄▄▄▅▅▅▅▅▅▅▅▆▆▇▇▇▇▇▇▇▇▇▇▆▆▇▆▆▆▆▆▆▆
  Cloud Pass   0  38%  ·  ▲─────────────────────▁▁▁▁▁▁▁▂▂▂▂▂▂▃▃▃▃▃▃▃▃▄▃▃▃▃▄▄▄▄▄▄▄
  The Piton   19  44%  ▲▂▂▃▃▃▃▃▃▃▃▃▃▂▂▂▂▂▂▂▂▂▁▁▁▁▁▁▁ │            │       ▁▁▁▁▁▁▁
- Out of contact, next radio in 4 min       ╘═R══E═══@═R══E════R═E╧═══R══E══════⚑
+ Out of contact, next radio in 4 min       ╘═H══E═══@═R══E════H═E╧═══R══E══════⚑
                                                +5       +14    +21     +29  +100
 ```
 
 Each gauge's readings slide right at the speed of the water. A bar's height is the rain, and its
 color is how much of that the ground sheds: yellow is half a flood or more, and red is a whole one.
-Your group is the `@`. It hears you only at an `R`, and can climb out only at an `E`. A completed
-trip earns 100 points, an exit earns what's written below it, and a stranded group costs 200.
+Your group is the `@`, and its title line says WARNING while a yellow or red bar is above it or to its
+left. It hears you only at an `R` or an `H`, and can climb out only at an `E`.
+
+An `H` is high ground. HOLD keeps a group there, safe from any flood, or sends it nonstop from an `R`
+to the next `H`. CONTINUE or LEAVE brings it down, even into a flood.
+
+A completed trip earns 100 points, less one for every two minutes held, and an exit earns what's
+written below it. A stranded group costs 200. One whose holds total 90 minutes is lifted out, and
+costs 50.
 
 ## Running it
 It needs a color terminal of at least 80 by 24.
@@ -28,7 +35,7 @@ It needs a color terminal of at least 80 by 24.
 | Key | What it does |
 |-|-|
 | 1, 2, 3, ↑, ↓ | Choose a group |
-| c, l | Send it CONTINUE or LEAVE |
+| c, l, h | Send it CONTINUE, LEAVE or HOLD |
 | Space, f | Pause, or change speed |
 | ←, → | In the evening, replay the day with the real water shown |
 | Enter, ?, q | Go on, read the guide, quit (which asks first during a week) |
@@ -52,29 +59,39 @@ Each of these holds whenever the game gives an answer. That it never crashes or 
 - A group hears a message only at a contact point, and one that's waiting is heard at the next.
   The game knows exactly whether a group will be in contact again, unless a flood catches it first.
   Showing that as "can't reach them" is only tested.
-- A group crosses each cell at its own pace, and waits only at a contact point, for up to 8 minutes.
-  Every trip ends, and one that's left alone in a canyon that doesn't flood is completed.
+- Apart from its holds, a group crosses each cell at its own pace, and waits only at a contact point,
+  for up to 8 minutes. Every trip ends, and one that's left alone in a canyon that doesn't flood is
+  completed.
+- No flood strands a holding group, and it makes no call. It stays where it is until it's sent
+  CONTINUE or LEAVE, or is lifted out, which happens just when its holds total 90 minutes. Neither the
+  minute in which it arrives nor the one in which it comes down counts as held. That the high ground
+  is at the first and third contact points is only tested.
 - A group climbs out exactly when it's at an exit and the last thing it heard was LEAVE. Short of
-  that or the finish, it's stranded exactly when its place in the canyon is flooded.
-- A group that's making for an exit always has a countdown. It's exact, unless the group hears
-  CONTINUE or a flood catches it. That an exit follows every contact point, and that the countdown
-  is on show all the way, are only tested.
+  that or the finish, it's stranded exactly when its place is flooded and it isn't holding.
+- A group that's making for an exit always has a countdown. It's exact, unless the group hears a
+  different message or a flood catches it. The same goes for one that's making for high ground. That
+  there's always such a place ahead, and that the countdown is on show all the way, are only tested.
 
 **The game**
-- On any day of any week, a group that you've handled with care is never stranded. Only two things
-  are careless: letting a group hear CONTINUE, or letting its wait for an answer run out, while a
-  gauge has reported half a flood or more that's level with the group or behind it. That this is just
-  when there's a yellow or red bar above it or to its left is only tested.
-- The verdict is "A good call" exactly when the group climbed out, and no messages or waits could
-  have finished the trip from the minute that it heard the LEAVE that it obeyed. A day's "possible"
-  score is the most that any messages could have earned. The rest of a verdict, including its time,
-  is only tested.
-- A completed trip is worth 100, a stranding -200, and a climb out from 0 to 99. It's added to the
-  score once, in the minute that it ends, and the score is kept until the week's results.
-- A message goes to the chosen group alone, and changes nothing else. A tick of the clock plays one
-  minute in each canyon. Neither happens behind the guide or the question before quitting, and the
-  clock doesn't tick while it's paused. The evening comes just when the last trip has ended. Which key
-  does what, and how often the clock ticks, are only tested.
+- On any day of any week, a group that you've handled with care is never stranded. Only four things
+  are careless: letting a group hear CONTINUE, letting its wait for an answer run out, letting it hear
+  HOLD at an R, and bringing it down from a hold. Each is careless only during a warning, which is
+  while a gauge has reported half a flood or more that's level with the group or behind it. There's
+  always a careful choice. That WARNING, and a yellow or red bar above the group or to its left, are
+  on show just then is only tested.
+- The verdict is "A good call" exactly when the group climbed out, and no messages, waits or holds
+  could have finished the trip from the minute that it heard the LEAVE that it obeyed. A day's
+  "possible" score is the most that any messages could have earned, with holds at their price. The
+  rest of a verdict, including its time and whether it says "with a hold", is only tested.
+- A completed trip is worth 100, less one for every two whole minutes held. A stranding is worth -200,
+  being lifted out -50, and a climb out from 0 to 35. It's added to the score once, in the minute that
+  it ends, and the score is kept until the week's results.
+- HOLD isn't sent to a group that's past its last H, and leaves its waiting message alone. Showing
+  "No high ground ahead" is only tested.
+- A message goes to the chosen group alone, and changes nothing else in the canyons. A tick of the
+  clock plays one minute in each. Neither happens behind the guide or the question before quitting,
+  and the clock doesn't tick while it's paused. The evening comes just when the last trip has ended.
+  Which key does what, and how often the clock ticks, are only tested.
 - Going on leads from each evening to the next morning, and from Friday's to the results. Choosing a
   group, pausing, changing speed, the guide, the question and the replay all leave the week as it was.
 
@@ -89,4 +106,6 @@ the replay, that q asks first, and everything that's drawn. That includes that t
 no rain that's yet to fall, and doesn't draw a canyon's real water until its trip has ended.
 
 The tests read every bar in all three canyons, on samples of the week's five kinds of day, and play
-such days by the colors alone.
+such days by the colors alone, and by WARNING alone. They check "possible" and the verdicts against
+timetables on random floods. A script plays a week through the built game, and checks that dealing a
+day, drawing an evening and showing the results each take under a second.
