@@ -1,20 +1,24 @@
 # Notes
 
 ## Open questions about the spec
-- The hold ticket's case 6 shows "HOLD can't reach them" at 09:28, but by then the group is past its
-  last H, where the ticket's rule is "No high ground ahead". Both are true, so both are shown, and
-  nothing is sent. Should one of them go?
-- In that case the group "holds from 09:24". HOLD travels like any message, so it's heard in the
-  minute from 09:24 to 09:25, which is the first one held. The status says "Holding" from 09:25.
-- "A further hold" is taken to include staying up for longer. So if LEAVE brought a group down that
-  could only have finished by holding on, the verdict is "with a hold", and not "with the right waits".
+- The ticket has u take a message back "at any time", but its cases are all of messages that haven't
+  been heard. For some that have, it clashes with the rules below, and the rules are kept:
+  - Out of contact, a group can't learn that its orders have changed (rules 4 and 8). So u says "Too
+    late to take back". Should it leave the earlier orders waiting for the next contact point instead?
+  - It's also too late for a HOLD that has put the group on high ground. It would come down without
+    being told to, and a wait after a hold could beat "possible" (rules 10 and 11). Should u count as
+    telling it to CONTINUE?
+  - A group that has heard LEAVE turns from the exit only for CONTINUE or HOLD (rule 8). So while it's
+    in contact, u sends it its earlier orders, and it doesn't wait again at that contact point. Should
+    rule 8 make an exception, so that it does?
 
 ## Rules that must always hold
 1. Every flood comes from rain that ran off upstream, and the water takes time to get there. Enough
    runoff always makes one.
 2. A working gauge has shown me that rain before the water reaches my group.
 3. Rain wets the ground, and the same rain never sheds less water from wetter ground.
-4. My message arrives only at a marked contact point, and it does arrive at the next one.
+4. My message arrives only at a marked contact point, and it does arrive at the next one, unless I
+   replace it or take it back first.
 5. A group climbs out only if I told it to, and then at the first exit. Only a flood strands it.
    It holds only if I told it to. Otherwise it keeps going, and finishes.
 6. A completed trip earns points, a stranded group loses them, and each trip counts once.
@@ -25,6 +29,23 @@
 9. I'm never told "A good call" when the group could still have finished, even by a hold.
 10. No flood strands a holding group, it comes down only when I tell it to, and every trip ends.
 11. "Possible" is the most that any messages could have earned, with holds at their price.
+12. Taking a message back touches no other group.
+13. If I pause, send a message and take it back, the day plays out just as if I'd sent nothing.
+
+## Taking a message back
+- u takes back the latest message to the chosen group, at no cost. One that it replaced is waiting
+  again. A HOLD that was refused isn't a message. Once the trip has ended, u does nothing.
+- It goes back one step. A second u, even after one that was too late, or one before any message to
+  that group today, says "Nothing to take back".
+- If a CONTINUE, or a HOLD at an R, ended a wait and the group is still there, it goes back to waiting
+  for the minutes that it would have had left. A CONTINUE that it has acted on is taken back with no
+  effect, if it was going on anyway.
+- Any other heard message that changed the group's orders is taken back by radio: u sends the message
+  that it replaced, or else the earlier orders. That's too late if the group is out of contact or
+  holding. It's also too late whenever HOLD would have to be sent past the last H.
+- A title line has one notice: "LEAVE taken back" or the like, "Nothing to take back", "Too late to
+  take back" or "No high ground ahead". It stays until the next c, l, h or u for that group, or until
+  its trip ends.
 
 ## Holding
 - Each canyon's first and third contact points are high ground. A group whose last heard message is
@@ -35,9 +56,10 @@
   that cell, and one minute at least. Minutes spent waiting for an answer count toward that pace.
 - A completed trip earns 100, less one for every two whole minutes held. When its holds total 90
   minutes, the group is lifted out, which costs 50 and isn't a stranding.
-- Past the last H, h sends nothing and leaves a waiting message alone. "No high ground ahead" stays
-  on that group's title line until it's next sent a message, or its trip ends. If it was out of reach
-  too, and no message is waiting, "HOLD can't reach them" is shown as well.
+- Past the last H, h sends nothing and leaves a waiting message alone. It says "No high ground ahead",
+  and never "HOLD can't reach them".
+- HOLD travels like any message. One that's sent in contact at 09:24 is heard in the minute to 09:25,
+  which is the first one held, and the status says "Holding" from 09:25.
 - The guide reports the first flood to pass during each hold. A repeated HOLD doesn't start a new one.
 - Holding at an H is always careful. With a warning on show, it's careless to let a group hear HOLD
   at an R, or to bring a holding group down by either message.
@@ -69,8 +91,9 @@
 - A climb out is judged from the minute in which the group heard the LEAVE that it obeyed, which is
   the first since it heard any other message. The evening says whether CONTINUE, then and at once at
   each later contact point, would have finished the trip, or else whether other waits could have, or
-  else a further hold. If not, it was a good call, and the time given is when the group that never
-  waited is stranded. Quicker answers before that LEAVE aren't considered.
+  else a further hold, which includes staying up for longer. If not, it was a good call, and the time
+  given is when the group that never waited is stranded. Quicker answers before that LEAVE aren't
+  considered.
 - A completed trip's verdict gives any minutes held, and the highest water in the group's cell, even
   if it passed below a hold. A lifted group's verdict gives the time.
 - The replay moves two minutes at a time, and keeps the evening's score on show.
