@@ -1,11 +1,14 @@
 // The state of the interface, and what the player can do to it.
-import ./day { Lane, Refusal }
+import ./day { Lane }
 import ./slope { Minute }
 import ./trip { Message }
 import ./weather { setting_off }
 import ./week { Week }
 
 pub type Screen = title | morning | watching | evening | results
+
+// What a group's title line says about the last key that was meant for it.
+pub type Notice = no_high_ground
 
 pub type App {
   pub readonly week: Week,
@@ -14,8 +17,7 @@ pub type App {
   pub readonly is_reading_guide: Bool = false,
   pub readonly is_asked_to_quit: Bool = false,
   pub readonly selected: Lane = 0,
-  // For each group, why today's latest message to it wasn't sent, or none if it was.
-  pub readonly refusals: [Refusal?; 3] = [none; 3],
+  pub readonly notices: [Notice?; 3] = [none; 3],
   pub readonly is_paused: Bool = false,
   pub readonly is_fast: Bool = false,
   // The minute that the evening's replay is showing.
@@ -50,7 +52,7 @@ pub fn App.proceed(edit self) {
 
   match @screen {
     :title => (@screen, @is_reading_guide) = (:morning, true)
-    :morning => (@screen, @refusals) = (:watching, [none; 3])
+    :morning => (@screen, @notices) = (:watching, [none; 3])
     :watching => {}
     :evening => @screen = if @week.start_next_day() { :morning } else { :results }
     :results => self = App { week: Week.new(@week.seed +% 1), screen: :morning }
@@ -79,10 +81,12 @@ pub spec fn App.shows_gauges(self) -> Bool {
 pub fn App.send(edit self, message: Message) {
   proved require @shows_gauges()
   claim @week.today.is_after_sending(old @week.today, @selected, message)
-  claim self == App { ..old self, week: @week, refusals: @refusals }
+  claim self == App { ..old self, week: @week, notices: @notices }
   claim @week.score() == (old @week).score()
 
-  @refusals[@selected] = @week.today.descents[@selected].refusal(message)
+  descent = @week.today.descents[@selected]
+  is_sent = descent.trip.may_be_sent(message, descent.canyon)
+  @notices[@selected] = if is_sent { none } else { :no_high_ground }
   @week.send(@selected, message)
 }
 

@@ -27,8 +27,8 @@ pub fn watching(app: App) -> Frame {
   for index, descent in day.descents {
     // The river itself is hidden for as long as there's a decision to make about it.
     shows_water = descent.trip.stage != :descending
-    refusal = app.refusals[index]
-    drawn = lane.draw(descent, index + 1, day.now, index == app.selected, shows_water, refusal)
+    notice = app.notices[index]
+    drawn = lane.draw(descent, index + 1, day.now, index == app.selected, shows_water, notice)
     frame.put_frame(0, lanes_top + index * lane.height, drawn)
   }
 

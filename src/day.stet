@@ -33,14 +33,6 @@ pub fn Descent.needs_answer(self) -> Bool {
   @trip.is_waiting_for_word(@canyon) and @trip.outbox is none
 }
 
-// Why a HOLD isn't sent. A group that's `out_of_reach` has no high ground ahead either.
-pub type Refusal = no_high_ground | out_of_reach
-
-pub fn Descent.refusal(self, message: Message) -> Refusal? {
-  if @trip.may_be_sent(message, @canyon) { return none }
-  if @trip.can_be_reached(@canyon) { :no_high_ground } else { :out_of_reach }
-}
-
 // Returns a trip in this canyon a minute after `now`, if `message` is what the base is sending.
 pub spec fn Descent.next(self, trip: Trip, message: Message?, now: Int) -> Trip {
   trip.after_minute(message, @canyon, @river, now + 1)

@@ -3,8 +3,9 @@
 // A column is a minute of the water's travel, so rain that's drawn in one column reaches the canyon
 // together, and passes the cell that's drawn below it.
 import extra/tui { Color, Frame, Style }
+import ./app { Notice }
 import ./care
-import ./day { Descent, Refusal }
+import ./day { Descent }
 import ./gauges { Severity }
 import ./island { Canyon, canyon_length }
 import ./page { faint, width }
@@ -39,11 +40,11 @@ pub fn draw(
   now: Minute,
   is_selected: Bool,
   shows_water: Bool = false,
-  refusal: Refusal? = none,
+  notice: Notice? = none,
 ) -> Frame {
   var frame = Frame.new((width, height))
   draw_title(edit frame, descent, number, is_selected)
-  draw_notices(edit frame, descent, now, refusal)
+  draw_notices(edit frame, descent, now, notice)
   draw_canyon(edit frame, descent.canyon, descent.trip)
   for index, catchment in descent.river.catchments {
     draw_stream(edit frame, catchment, 1 + index, now)
@@ -58,7 +59,7 @@ pub fn draw(
   draw_group(edit frame, descent.trip)
   (status, status_style) = status_line(descent)
   frame.put(1, canyon_row, status, status_style)
-  (message, message_style) = message_line(descent, refusal)
+  (message, message_style) = message_line(descent)
   frame.put(1, canyon_row + 1, message, message_style)
   frame
 }
@@ -70,10 +71,10 @@ fn draw_title(edit frame: Frame, descent: Descent, number: Int, is_selected: Boo
   frame.append(" {descent.group.guide}'s {descent.group.guests} ", Style { dim: not is_selected })
 }
 
-fn draw_notices(edit frame: Frame, descent: Descent, now: Minute, refusal: Refusal?) {
+fn draw_notices(edit frame: Frame, descent: Descent, now: Minute, notice: Notice?) {
   if descent.trip.stage != :descending { return }
 
-  if refusal is not none {
+  if notice is not none {
     frame.put(width - 33, 0, " No high ground ahead ", Style { color: :red })
   }
 
@@ -212,7 +213,7 @@ fn whats_next(descent: Descent) -> Text {
   }
 }
 
-fn message_line(descent: Descent, refusal: Refusal?) -> (Text, Style) {
+fn message_line(descent: Descent) -> (Text, Style) {
   trip = descent.trip
   if trip.stage != :descending { return ("", faint) }
   can_arrive = trip.can_be_reached(descent.canyon)
@@ -221,7 +222,6 @@ fn message_line(descent: Descent, refusal: Refusal?) -> (Text, Style) {
     some(message) if can_arrive => ("{message.word} sent, not heard yet", Style { color: :yellow })
     some(:leave) if trip.orders == :leave => heard
     some(message) => ("{message.word} can't reach them", Style { color: :red })
-    none if refusal == :out_of_reach => ("HOLD can't reach them", Style { color: :red })
     none if trip.has_heard or trip.orders != :go_on => heard
     none => ("", faint)
   }

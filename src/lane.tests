@@ -274,7 +274,7 @@ test "whenever a message is sent, it's shown as on its way just if it will be he
       "can't reach them"
     }
 
-    expect message_line(descent, refusal: none).0 == "{message.word} {expected}"
+    expect message_line(descent).0 == "{message.word} {expected}"
     if descent.trip.cell == called_out_from { day.send(lane, :leave) }
     day.advance()
   }
@@ -336,10 +336,10 @@ test "the gauges and the replay work to the end of the slowest trip" {
   }
 }
 
-test "HOLD can't reach a group that has left its last H for an exit" {
+test "a group that has left its last H for an exit has no high ground ahead, and that's all" {
   var day = leaving_seven_falls(at(9, 28))
   day.send(2, :hold)
-  shown = draw(day.descents[2], 3, day.now, true, refusal: day.descents[2].refusal(:hold)).text()
-  expect shown.contains("HOLD can't reach them") and shown.contains("No high ground ahead")
-  expect day == leaving_seven_falls(at(9, 28))
+  shown = draw(day.descents[2], 3, day.now, true, notice: :no_high_ground).text()
+  expect shown.contains("No high ground ahead") and shown.contains("LEAVE heard")
+  expect not shown.contains("can't reach them") and day == leaving_seven_falls(at(9, 28))
 }
