@@ -1,14 +1,17 @@
 // The state of the interface, and what the player can do to it.
 import ./day { Lane }
 import ./slope { Minute }
-import ./trip { Message }
+import ./trip { Message, Trip }
 import ./weather { setting_off }
 import ./week { Week }
 
 pub type Screen = title | morning | watching | evening | results
 
 // What a group's title line says about the last key that was meant for it.
-pub type Notice = no_high_ground
+pub type Notice = no_high_ground | taken_back(Message) | nothing_to_take_back | too_late
+
+// A message, and how its trip stood just before it was sent.
+pub data Sent { message: Message, before: Trip }
 
 pub type App {
   pub readonly week: Week,
@@ -18,6 +21,8 @@ pub type App {
   pub readonly is_asked_to_quit: Bool = false,
   pub readonly selected: Lane = 0,
   pub readonly notices: [Notice?; 3] = [none; 3],
+  // Today's latest message to each group, until u is pressed for it.
+  pub readonly latest: [Sent?; 3] = [none; 3],
   pub readonly is_paused: Bool = false,
   pub readonly is_fast: Bool = false,
   // The minute that the evening's replay is showing.
@@ -30,8 +35,10 @@ pub type App {
   // The replay shows a minute that has been played.
   claim if @screen == :evening { setting_off < @replayed <= @week.today.now }
 
-  // Only these three touch the week, or go to another screen.
-  claim every method except [proceed, send, tick] { @week == old @week and @screen == old @screen }
+  // Only these four touch the week, or go to another screen.
+  claim every method except [proceed, send, take_back, tick] {
+    @week == old @week and @screen == old @screen
+  }
 
 pub fn App.new(seed: Int) -> App { App { week: Week.new(seed) } }
 
@@ -52,7 +59,7 @@ pub fn App.proceed(edit self) {
 
   match @screen {
     :title => (@screen, @is_reading_guide) = (:morning, true)
-    :morning => (@screen, @notices) = (:watching, [none; 3])
+    :morning => (@screen, @notices, @latest) = (:watching, [none; 3], [none; 3])
     :watching => {}
     :evening => @screen = if @week.start_next_day() { :morning } else { :results }
     :results => self = App { week: Week.new(@week.seed +% 1), screen: :morning }
@@ -81,13 +88,28 @@ pub spec fn App.shows_gauges(self) -> Bool {
 pub fn App.send(edit self, message: Message) {
   proved require @shows_gauges()
   claim @week.today.is_after_sending(old @week.today, @selected, message)
-  claim self == App { ..old self, week: @week, notices: @notices }
+  claim self == App { ..old self, week: @week, notices: @notices, latest: @latest }
   claim @week.score() == (old @week).score()
 
   descent = @week.today.descents[@selected]
   is_sent = descent.trip.may_be_sent(message, descent.canyon)
   @notices[@selected] = if is_sent { none } else { :no_high_ground }
+  if is_sent { @latest[@selected] = Sent { message, before: descent.trip } }
   @week.send(@selected, message)
+}
+
+pub fn App.take_back(edit self) {
+  proved require @shows_gauges()
+
+  if @week.today.descents[@selected].trip.stage != :descending { return }
+  @notices[@selected] = match @latest[@selected].take() {
+    none => :nothing_to_take_back
+    some(sent) => if @week.take_back(@selected, sent.before) {
+      :taken_back(sent.message)
+    } else {
+      :too_late
+    }
+  }
 }
 
 pub fn App.toggle_guide(edit self) { @is_reading_guide = not @is_reading_guide }

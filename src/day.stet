@@ -33,6 +33,15 @@ pub fn Descent.needs_answer(self) -> Bool {
   @trip.is_waiting_for_word(@canyon) and @trip.outbox is none
 }
 
+// Takes back the latest message, which was sent when the trip stood as `before`. Returns false, and
+// does nothing, if it's too late.
+fn Descent.take_back(edit self, before: Trip) -> Bool {
+  if @trip.outbox is none { return false }
+
+  @trip.set_outbox(before.outbox)
+  true
+}
+
 // Returns a trip in this canyon a minute after `now`, if `message` is what the base is sending.
 pub spec fn Descent.next(self, trip: Trip, message: Message?, now: Int) -> Trip {
   trip.after_minute(message, @canyon, @river, now + 1)
@@ -117,6 +126,10 @@ pub fn Day.send(edit self, lane: Lane, message: Message) {
 
   edit descent = @descents[lane]
   if descent.trip.may_be_sent(message, descent.canyon) { descent.trip.send(message) }
+}
+
+pub fn Day.take_back(edit self, lane: Lane, before: Trip) -> Bool {
+  @descents[lane].take_back(before)
 }
 
 spec fn trip_after(descent: Descent, minute: Minute) -> Trip {

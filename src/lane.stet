@@ -71,11 +71,21 @@ fn draw_title(edit frame: Frame, descent: Descent, number: Int, is_selected: Boo
   frame.append(" {descent.group.guide}'s {descent.group.guests} ", Style { dim: not is_selected })
 }
 
+fn wording(notice: Notice) -> Text {
+  match notice {
+    :no_high_ground => "No high ground ahead"
+    :taken_back(message) => "{message.word} taken back"
+    :nothing_to_take_back => "Nothing to take back"
+    :too_late => "Too late to take back"
+  }
+}
+
 fn draw_notices(edit frame: Frame, descent: Descent, now: Minute, notice: Notice?) {
   if descent.trip.stage != :descending { return }
 
-  if notice is not none {
-    frame.put(width - 33, 0, " No high ground ahead ", Style { color: :red })
+  if notice is some(shown) {
+    color: Color = if shown is :taken_back(_) { :green } else { :red }
+    frame.put(width - 33, 0, " {wording(shown)} ", Style { color })
   }
 
   if shows_warning(descent.river, descent.trip.cell, now) {

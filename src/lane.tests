@@ -343,3 +343,11 @@ test "a group that has left its last H for an exit has no high ground ahead, and
   expect shown.contains("No high ground ahead") and shown.contains("LEAVE heard")
   expect not shown.contains("can't reach them") and day == leaving_seven_falls(at(9, 28))
 }
+
+test "every notice fits on a title line, between the group's name and WARNING" {
+  notice = each(Notice.no_high_ground, :taken_back(:go_on), :nothing_to_take_back, :too_late)
+  script = Script { messages: [], lane: each(0..3), group: each(Group.all), bursts: cloudburst }
+  title = row_of(draw(script.descent_at(at(8, 9)), 1, at(8, 9), true, notice: notice), 0)
+  expect title.contains(script.group.guests) and title.contains("━ {wording(notice)} ")
+  expect title.ends_with(" WARNING ━")
+}

@@ -69,6 +69,9 @@ pub fn Trip.send(edit self, message: Message) {
   if @stage == :descending { @outbox = message }
 }
 
+// Puts another message, or none, in place of the one that's waiting at the base.
+pub fn Trip.set_outbox(edit self, message: Message?) { @outbox = message }
+
 // Returns the trip as it would be if the message that's on its way had never been sent.
 pub fn Trip.without_message(self) -> Trip { Trip { ..self, outbox: none } }
 

@@ -96,6 +96,7 @@ fn watch(edit app: App) {
   if is_letter('c') { app.send(:go_on) }
   if is_letter('l') { app.send(:leave) }
   if is_letter('h') { app.send(:hold) }
+  if is_letter('u') { app.take_back() }
   if is_letter('f') { app.toggle_fast() }
   if ui.is_pressed(:char(' ')) { app.toggle_pause() }
 

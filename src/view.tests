@@ -1,7 +1,9 @@
 import random
 import ./day { clock_time }
+import ./fixtures { at }
 import ./island
 import ./pictures { shows_warning_above }
+import ./slope { Minute }
 import ./week
 
 const up = "\x1b[A"
@@ -392,4 +394,160 @@ test "a week of holding has every group lifted out, in the evenings and in the r
 
   results = player.screen()
   expect results.count("lifted out") == 15 and results.contains("You scored -750 of a possible")
+}
+
+// On this seed's Monday, the quick group is in Fern Gorge, which stays dry.
+fn Player.on_dry_day() -> Player {
+  var player = Player { app: App.new(5), session: ui.Session.new((80, 24)) }
+  player.press("\r\r\r")
+  player
+}
+
+fn Player.fern_gorge(self) -> day.Descent { @app.week.today.descents[0] }
+fn Player.title(edit self) -> Text { @screen().lines()[2] }
+fn Player.lane(edit self) -> Text { @screen().lines()[2..8].join("\n") }
+
+// Plays until the clock shows a minute, or the trip in Fern Gorge ends. Each call there before then
+// gets CONTINUE at once, if `answers_calls` is true.
+fn Player.play_until(edit self, minute: Minute, answers_calls: Bool = true) {
+  while @app.week.today.now < minute and @fern_gorge().trip.stage == :descending {
+    if answers_calls and @fern_gorge().needs_answer() { @press("1c") }
+    @session.advance(@app.minute_length())
+    _ = @screen()
+  }
+}
+
+fn Player.press_at(edit self, minute: Minute, keys: Str) {
+  @play_until(minute)
+  @press(keys)
+}
+
+// Plays the trip in Fern Gorge out, and returns when it ended and its points.
+fn Player.ending(edit self) -> (Text, Int) {
+  @play_until(at(23, 59))
+  (clock_time(@app.week.today.now), @fern_gorge().trip.points())
+}
+
+test "u takes back a LEAVE, and the group calls and finishes as usual" {
+  var player = Player.on_dry_day()
+  player.press_at(at(8, 1), "l")
+  expect player.lane().contains("LEAVE sent, not heard yet")
+  player.press_at(at(8, 3), each("u", "U"))
+  expect player.title().contains("LEAVE taken back") and not player.lane().contains("sent")
+  player.play_until(at(8, 6))
+  expect player.lane().contains("ON THE RADIO") and player.title().contains("LEAVE taken back")
+  expect player.ending() == ("09:48", 100)
+}
+
+test "once a CONTINUE that was sent ahead is taken back, the group calls and waits" {
+  var player = Player.on_dry_day()
+  player.press_at(at(8, 15), "c")
+  player.press_at(at(8, 30), "u")
+  expect player.fern_gorge().trip.cell == 10
+  player.play_until(at(8, 33))
+  expect player.lane().contains("ON THE RADIO") and player.time_minute() == 900ms
+  player.play_until(at(8, 43), answers_calls: false)
+  expect player.fern_gorge().trip.cell == 11
+  player.play_until(at(8, 44), answers_calls: false)
+  expect player.fern_gorge().trip.cell == 12
+}
+
+test "u brings back the message that was replaced, and goes back only one step" {
+  var player = Player.on_dry_day()
+  player.press_at(at(8, 1), "h")
+  player.press_at(at(8, 2), "l")
+  player.press_at(at(8, 3), "u")
+  expect player.title().contains("LEAVE taken back")
+  expect player.lane().contains("HOLD sent, not heard yet")
+  player.play_until(at(8, 4))
+  untouched = player.app.week
+  player.press("u")
+  expect player.title().contains("Nothing to take back") and player.app.week == untouched
+  player.play_until(at(8, 7))
+  expect player.lane().contains("Holding on high ground, 89 min left")
+}
+
+test "a group holds on if its CONTINUE is taken back during a pause" {
+  var player = Player.on_dry_day()
+  player.press_at(at(8, 6), "h")
+  player.press_at(at(8, 27), " cu ")
+  expect player.title().contains("CONTINUE taken back")
+  player.play_until(at(8, 28))
+  expect player.lane().contains("Holding on high ground, 68 min left")
+}
+
+test "a HOLD that was refused isn't a message, so u takes back the one before it" {
+  var player = Player.on_dry_day()
+  player.press_at(at(9, 0), "lh")
+  expect player.fern_gorge().trip.cell == 20 and player.title().contains("No high ground ahead")
+  player.press("u")
+  expect player.title().contains("━ LEAVE taken back ━") and not player.title().contains("ahead")
+  player.play_until(at(9, 18))
+  expect player.lane().contains("ON THE RADIO") and player.ending() == ("09:48", 100)
+}
+
+test "u is for the chosen group alone, and for today alone" {
+  var player = Player.on_dry_day()
+  player.press_at(at(8, 1), "1l2l1u")
+  expect player.screen().count("taken back") == 1 and player.ending() == ("09:48", 100)
+  expect player.screen().contains("Climbed out safely. +8")
+  player.finish_day()
+  player.press("\r\r")
+  expect player.screen().contains("Tuesday 08:00") and not player.screen().contains(" back ")
+  player.press("1u2u")
+  expect player.screen().count("Nothing to take back") == 2
+}
+
+test "u takes back a message that can't reach its group" {
+  var player = Player.on_dry_day()
+  player.press_at(at(9, 30), "h")
+  expect player.fern_gorge().trip.cell == 30 and player.title().contains("No high ground ahead")
+  expect not player.lane().contains("can't reach them")
+  player.press("l")
+  expect player.lane().contains("LEAVE can't reach them")
+  player.press("u")
+  expect player.title().contains("LEAVE taken back") and not player.lane().contains("can't reach")
+  expect player.ending() == ("09:48", 100)
+}
+
+test "a notice about u stays until the next key for that group, or the end of its trip" {
+  (keys, notice) = each(("u", "Nothing to take back"), ("lu", "LEAVE taken back"))
+  var player = Player.on_dry_day()
+  player.press_at(at(9, 30), "cu{keys}2c3u1 f ??")
+  player.play_until(at(9, 47))
+  expect player.title().contains(notice)
+  match each("c", "l", "h", "") {
+    "" => player.play_until(at(9, 48))
+    key => player.press(key)
+  }
+
+  expect not player.title().contains(" back ")
+}
+
+test "u does nothing behind the guide or the question, after a trip, or on another screen" {
+  var player = Player.on_dry_day()
+  player.press("l")
+  match each("?", "q", "ended", "evening", "morning", "results", "title") {
+    "ended" => expect player.ending() == ("08:15", 5)
+    "evening" => player.go_on(1)
+    "morning" => player.go_on(2)
+    "results" => player.go_on(14)
+    "title" => player.app = App.new(5)
+    key => player.press(key)
+  }
+
+  untouched = player.app
+  player.press("u")
+  expect player.app == untouched
+}
+
+test "it's too late for a LEAVE that was heard, once the group is out of contact" {
+  var player = Player.on_dry_day()
+  player.press_at(at(8, 1), "l")
+  player.play_until(each(at(8, 9), at(8, 14)))
+  untouched = player.app.week
+  player.press("u")
+  expect player.title().contains("Too late to take back") and player.app.week == untouched
+  player.press("u")
+  expect player.title().contains("Nothing to take back") and player.ending() == ("08:15", 5)
 }

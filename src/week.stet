@@ -3,7 +3,7 @@ import random
 import ./care
 import ./day { Day, Lane }
 import ./dealer
-import ./trip { Message }
+import ./trip { Message, Trip }
 import ./weather { Outlook }
 
 pub table Weekday | title: Str {
@@ -93,6 +93,10 @@ pub fn Week.send(edit self, lane: Lane, message: Message) {
   claim @score() == (old self).score()
 
   @today.send(lane, message)
+}
+
+pub fn Week.take_back(edit self, lane: Lane, before: Trip) -> Bool {
+  @today.take_back(lane, before)
 }
 
 pub fn Week.advance(edit self) {
