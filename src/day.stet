@@ -36,9 +36,16 @@ pub fn Descent.needs_answer(self) -> Bool {
 // Takes back the latest message, which was sent when the trip stood as `before`. Returns false, and
 // does nothing, if it's too late.
 fn Descent.take_back(edit self, before: Trip) -> Bool {
-  if @trip.outbox is none { return false }
+  // A group that has heard new orders has to be given its old ones by radio, and u never brings
+  // one down from the hold that it's taking back.
+  has_new_orders = @trip.orders != before.orders
+  if has_new_orders and (not @trip.is_in_contact(@canyon) or @trip.is_holding(@canyon)) {
+    return false
+  }
 
-  @trip.set_outbox(before.outbox)
+  earlier: Message? = if has_new_orders { before.outbox else before.orders } else { before.outbox }
+  if earlier is some(message) and not @trip.may_be_sent(message, @canyon) { return false }
+  @trip.set_outbox(earlier)
   true
 }
 

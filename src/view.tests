@@ -551,3 +551,50 @@ test "it's too late for a LEAVE that was heard, once the group is out of contact
   player.press("u")
   expect player.title().contains("Nothing to take back") and player.ending() == ("08:15", 5)
 }
+
+test "a LEAVE that was heard is taken back by radio, while the group is in contact" {
+  var player = Player.on_dry_day()
+  player.press_at(at(8, 6), "l")
+  player.press_at(each(at(8, 7), at(8, 8)), "u")
+  expect player.title().contains("LEAVE taken back")
+  expect player.lane().contains("CONTINUE sent, not heard yet")
+  player.play_until(at(8, 33))
+  expect player.lane().contains("ON THE RADIO") and player.ending() == ("09:48", 100)
+}
+
+test "a group that was brought down holds again, if that's taken back before it moves on" {
+  var player = Player.on_dry_day()
+  player.press_at(at(8, 6), "h")
+  player.press_at(at(8, 27), each("c", "l"))
+  player.press_at(at(8, 28), "u")
+  expect player.title().contains("taken back")
+  player.play_until(at(8, 29))
+  expect player.lane().contains("Holding on high ground, 68 min left")
+}
+
+test "it's too late for a HOLD that has a group making for high ground, or holding there" {
+  (sent, pressed) = each((at(8, 6), at(8, 7)), (at(8, 33), at(8, 36)), (at(8, 33), at(8, 57)))
+  var player = Player.on_dry_day()
+  player.press_at(sent, "h")
+  player.play_until(pressed)
+  untouched = player.app.week
+  player.press("u")
+  expect player.title().contains("Too late to take back") and player.app.week == untouched
+}
+
+test "a message that was replaced is waiting again, even if the later one has been heard" {
+  (keys, pressed) = each(("hl", at(8, 7)), ("hc", at(8, 7)), ("hc", at(8, 20)))
+  var player = Player.on_dry_day()
+  player.press(keys)
+  player.press_at(pressed, "u")
+  expect player.title().contains("taken back") and player.lane().contains("HOLD sent, not heard")
+}
+
+test "u doesn't send HOLD past the last H" {
+  var player = Player.on_dry_day()
+  player.press_at(at(8, 57), "hc")
+  player.play_until(at(9, 0))
+  untouched = player.app.week
+  player.press("u")
+  expect player.title().contains("Too late to take back") and player.app.week == untouched
+}
