@@ -33,10 +33,33 @@ pub fn Descent.needs_answer(self) -> Bool {
   @trip.is_waiting_for_word(@canyon) and @trip.outbox is none
 }
 
+// Returns whether the group would be waiting just where it stands, had it heard nothing here. It
+// would if it came here meaning to go on, and hasn't held since.
+pub fn Descent.could_be_waiting(self) -> Bool {
+  @trip.is_in_contact(@canyon) and @steps.all(step => {
+    Step { before, after } = step
+    after.cell != @trip.cell
+      or (after.minutes_held == before.minutes_held and (after.has_heard or after.orders == :go_on))
+  })
+}
+
+// Returns whether the message that was sent when the trip stood as `before` was heard in this cell,
+// and was all that would have been.
+fn Descent.is_only_answer(self, before: Trip) -> Bool {
+  was_answered = before.outbox is not none or (before.cell == @trip.cell and before.has_heard)
+  @trip.has_heard and @trip.outbox is none and not was_answered
+}
+
 // Takes back the latest message, which was sent when the trip stood as `before`. Returns false, and
 // does nothing, if it's too late.
 fn Descent.take_back(edit self, before: Trip) -> Bool {
-  // A group that has heard new orders has to be given its old ones by radio, and u never brings
+  // A group that's making for an exit turns back only when it hears CONTINUE or HOLD.
+  if @is_only_answer(before) and @trip.orders != :leave and @could_be_waiting() {
+    @trip = @trip.unanswered()
+    return true
+  }
+
+  // Any other that has heard new orders has to be given its old ones by radio, and u never brings
   // one down from the hold that it's taking back.
   has_new_orders = @trip.orders != before.orders
   if has_new_orders and (not @trip.is_in_contact(@canyon) or @trip.is_holding(@canyon)) {

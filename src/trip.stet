@@ -75,6 +75,11 @@ pub fn Trip.set_outbox(edit self, message: Message?) { @outbox = message }
 // Returns the trip as it would be if the message that's on its way had never been sent.
 pub fn Trip.without_message(self) -> Trip { Trip { ..self, outbox: none } }
 
+// Returns the trip of a group that's going on, and has heard nothing in this cell.
+pub fn Trip.unanswered(self) -> Trip {
+  Trip { ..self, outbox: none, orders: :go_on, has_heard: false }
+}
+
 // Returns whether this trip stands just as `other` does, except that it may have held for less.
 pub fn Trip.covers(self, other: Trip) -> Bool {
   @minutes_held <= other.minutes_held

@@ -598,3 +598,35 @@ test "u doesn't send HOLD past the last H" {
   player.press("u")
   expect player.title().contains("Too late to take back") and player.app.week == untouched
 }
+
+test "a group that's still where an answer ended its wait goes back to waiting, as if untold" {
+  (call, sent, key) = each(
+    (at(8, 6), at(8, 1), "c"),
+    (at(8, 6), at(8, 6), "c"),
+    (at(8, 33), at(8, 15), "c"),
+    (at(8, 33), at(8, 33), "h"),
+  )
+  pressed = call + each(1, 2)
+  var player = Player.on_dry_day(), silent = Player.on_dry_day()
+  player.press_at(sent, key)
+  player.press_at(pressed, "u")
+  expect player.title().contains("taken back") and player.lane().contains("ON THE RADIO")
+  silent.play_until(call)
+  silent.play_until(pressed, answers_calls: false)
+  expect player.fern_gorge().trip == silent.fern_gorge().trip
+}
+
+test "taking a second answer back leaves the first one heard" {
+  var player = Player.on_dry_day()
+  player.press_at(at(8, 7), "c")
+  player.press_at(each(at(8, 7), at(8, 8)), "u")
+  expect player.lane().contains("CONTINUE heard") and player.ending() == ("09:48", 100)
+}
+
+test "taking back a CONTINUE that the group has acted on changes nothing" {
+  var player = Player.on_dry_day()
+  player.play_until(each(at(8, 9), at(8, 33)))
+  untouched = player.app.week
+  player.press("u")
+  expect player.title().contains("CONTINUE taken back") and player.app.week == untouched
+}
