@@ -33,16 +33,21 @@ pub fn watching(app: App) -> Frame {
   }
 
   draw_log(edit frame, day)
-  put_keys(edit frame, [
-    ("1-3", "group"),
-    ("c", "continue"),
-    ("l", "leave"),
-    ("h", "hold"),
-    ("space", if app.is_paused { "resume" } else { "pause" }),
-    ("f", if app.is_fast { "slower" } else { "faster" }),
-    ("?", "help"),
-    ("q", "quit"),
-  ])
+  put_keys(
+    edit frame,
+    [
+      ("1-3", "group"),
+      ("c", "continue"),
+      ("l", "leave"),
+      ("h", "hold"),
+      ("u", "undo"),
+      ("space", if app.is_paused { "resume" } else { "pause" }),
+      ("f", if app.is_fast { "slower" } else { "faster" }),
+      ("?", "help"),
+      ("q", "quit"),
+    ],
+    gap: " ",
+  )
   frame
 }
 

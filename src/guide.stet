@@ -53,10 +53,11 @@ pub fn draw() -> Frame {
     "A full trip earns {completion_points}, less 1 per 2 min held. A stranding costs {stranding_penalty}.",
   ])
 
-  frame.put(1, 17, "The call", strong)
-  explain(edit frame, 18, "", faint, [
-    "Ask whether they can reach an H, the exit after the next R, or the",
-    "finish. Rain that's still building will be worse by then.",
+  frame.put(1, 17, "The call:", strong)
+  frame.append(" Ask whether they can reach an H, the exit after the next R, or the", Style {})
+  explain(edit frame, 18, "", faint, ["finish. Rain that's still building will be worse by then."])
+  explain(edit frame, 19, "u", strong, [
+    "Takes back your latest message. Once it's heard, it may be too late.",
   ])
   explain(edit frame, 20, "WARNING", warning_style, [
     "A heavy or flooding bar is above the group or to its left. Many are",

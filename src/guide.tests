@@ -7,3 +7,7 @@ test "the guide explains holding, its price and the warning, above its keys" {
   expect text.contains(each("H  High ground", "90 minutes", "costs 50", "1 per 2 min", "WARNING"))
   expect text.lines()[23].trim() == "enter go on  q quit"
 }
+
+test "the guide gives the key that takes a message back" {
+  expect draw().text().contains("u  Takes back your latest message")
+}

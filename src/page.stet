@@ -14,10 +14,10 @@ pub fn put_centered(edit frame: Frame, row: Int, text: Str, style: Style) {
 }
 
 // Lists keys, each with what it does, on the last row.
-pub fn put_keys(edit frame: Frame, keys: [(Str, Str)]) {
+pub fn put_keys(edit frame: Frame, keys: [(Str, Str)], gap: Str = "  ") {
   frame.put(0, height - 1, " ", faint)
   for (key, action) in keys {
     frame.append(key, strong)
-    frame.append(" {action}  ", faint)
+    frame.append(" {action}{gap}", faint)
   }
 }

@@ -353,7 +353,7 @@ test "h holds a group, which doesn't slow the clock, and the key line has room f
   player.press("1h2H3h ")
   expect player.screen().count("HOLD sent, not heard yet") == 3
   expect player.screen().lines()[23].trim_end()
-    == " 1-3 group  c continue  l leave  h hold  space resume  f faster  ? help  q quit"
+    == " 1-3 group c continue l leave h hold u undo space resume f faster ? help q quit"
   player.press(" f")
   for _ in 0..60 { expect player.time_minute() == 100ms }
   expect player.screen().count("Holding on high ground") == 3
