@@ -41,8 +41,11 @@ fn main() {
   terminal.add("\r".bytes)
   wait_for(terminal, edit screen, "Fern Gorge")
 
-  // Whatever the weather, groups that are called out at once reach their first exits.
-  terminal.add("f1l2l3l".bytes)
+  // Whatever the weather, groups that are called out at once reach their first exits. The first
+  // is called out by the LEAVE that u brings back.
+  terminal.add(" 1lhu".bytes)
+  wait_for(terminal, edit screen, "HOLD taken back")
+  terminal.add(" f2l3l".bytes)
   wait_for(terminal, edit screen, "Today 22 of a possible")
   for day in 2..=5 {
     press_for(terminal, edit screen, "\r", "Day {day} of 5    Score {22 * (day - 1)}")

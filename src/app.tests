@@ -1,0 +1,72 @@
+import random { Rng }
+import ./hindsight
+
+fn App.watching(seed: Int) -> App {
+  var app = App.new(seed)
+  app.proceed()
+  app.toggle_guide()
+  app.proceed()
+  app
+}
+
+fn App.trip(self) -> Trip { @week.today.descents[@selected].trip }
+
+// Chooses a group, and may send it a message.
+fn App.fumble(edit self, edit rng: Rng) {
+  @select(rng.below(3))
+  if Message.all.get(rng.below(12)) is some(message) { @send(message) }
+}
+
+test "a day plays out the same with any messages that are sent and taken back at once" (seed: Int) {
+  set_time_limit(120s)
+  var app = App.watching(seed), rng = random.new(seed)
+  var plain = copy app, plain_rng = copy rng
+  while app.screen == :watching {
+    app.fumble(edit rng)
+    plain.fumble(edit plain_rng)
+    for message in Message.all {
+      app.send(message)
+      if app.notices[app.selected] is none { app.take_back() }
+    }
+
+    app.tick()
+    plain.tick()
+  }
+
+  expect app.week == plain.week
+}
+
+// Returns the chosen trip as it would stand if nothing had been heard since it came to its cell.
+fn App.trip_if_untold(self) -> Trip {
+  descent = @week.today.descents[@selected]
+  arrival = descent.steps.find_where(step => step.after.cell == descent.trip.cell)
+    else panic("no contact point is at the top")
+  var trip = descent.steps[arrival].after.without_message()
+  for now in setting_off + arrival + 2..=@week.today.now {
+    trip.advance(descent.canyon, descent.river, now)
+  }
+
+  trip
+}
+
+test "u leaves each group where messages alone could have had it" (seed: Int) {
+  set_time_limit(120s)
+  var app = App.watching(seed), rng = random.new(seed)
+  while app.screen == :watching {
+    app.fumble(edit rng)
+    if rng.below(3) == 0 {
+      before = app.trip().without_message()
+      others = app.week.today.descents.map(descent => descent.trip)
+      app.take_back()
+      expect app.trip().without_message() == before or app.trip() == app.trip_if_untold()
+      for lane, descent in app.week.today.descents {
+        expect lane == app.selected or descent.trip == others[lane]
+        expect descent.trip.may_be_sent(descent.trip.outbox else :go_on, descent.canyon)
+      }
+    }
+
+    app.tick()
+  }
+
+  expect app.week.today.points() <= hindsight.best_possible(app.week.today)
+}
