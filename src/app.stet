@@ -100,6 +100,23 @@ pub fn App.send(edit self, message: Message) {
 
 pub fn App.take_back(edit self) {
   proved require @shows_gauges()
+  claim @week.today.is_after_taking_back(old @week.today, @selected)
+  claim self == App { ..old self, week: @week, notices: @notices, latest: @latest }
+  claim @week.score() == (old @week).score()
+
+  // It touches no other group.
+  claim every other in 0..3 {
+    if other != @selected {
+      @week.today.descents[other] == (old @week).today.descents[other]
+        and @notices[other] == (old @notices)[other]
+        and @latest[other] == (old @latest)[other]
+    }
+  }
+
+  // It goes back one step, and only during a trip.
+  spec has_ended = (old @week).today.descents[old @selected].trip.stage != :descending
+  claim if has_ended { self == old self } else { @latest[@selected] is none }
+  claim if (old @latest)[@selected] is none { @week == old @week }
 
   if @week.today.descents[@selected].trip.stage != :descending { return }
   @notices[@selected] = match @latest[@selected].take() {
@@ -110,6 +127,19 @@ pub fn App.take_back(edit self) {
       :too_late
     }
   }
+}
+
+// A message that's taken back before the clock ticks leaves no trace in the week. This is only here
+// to be proved.
+pub fn is_undone(take app: App, message: Message) -> Bool {
+  proved require app.shows_gauges()
+  claim result
+
+  week = app.week
+  descent = week.today.descents[app.selected]
+  app.send(message)
+  if descent.trip.may_be_sent(message, descent.canyon) { app.take_back() }
+  app.week == week
 }
 
 pub fn App.toggle_guide(edit self) { @is_reading_guide = not @is_reading_guide }

@@ -69,9 +69,14 @@ pub spec fn was_careful(descent: Descent) -> Bool {
 }
 
 // Says that each group that has been handled with care so far will get out, if that goes on.
+// That includes one that goes back to waiting, because its answer is taken back.
 pub spec fn is_enough(day: Day) -> Bool {
   every descent in day.descents {
-    if was_careful(descent) { not can_strand(descent, descent.trip, day.now) }
+    if was_careful(descent) {
+      not can_strand(descent, descent.trip, day.now)
+        and not (descent.could_be_waiting()
+          and can_strand(descent, descent.trip.unanswered(), day.now))
+    }
   }
 }
 
@@ -153,5 +158,26 @@ pub proof fn is_enough_after_minute(earlier: Day, day: Day) {
     prove after.steps[before.steps.size].before == before.trip
     prove not can_strand(before, played, day.now)
     same_canyon_same_danger(before, after, played, after.trip, day.now)
+  }
+
+  // A group that could be waiting has either just arrived, or could have been waiting a minute ago,
+  // when silence was careful.
+  prove every lane in 0..3 {
+    if was_careful(day.descents[lane]) and day.descents[lane].could_be_waiting() {
+      not can_strand(day.descents[lane], day.descents[lane].trip.unanswered(), day.now)
+    }
+  } by {
+    (before, after) = (earlier.descents[lane], day.descents[lane])
+    prove was_careful(before)
+    prove after.steps[before.steps.size].before == before.trip
+    prove after.steps[before.steps.size].after == after.trip
+    if after.trip.cell == before.trip.cell {
+      waited = before.next(before.trip.unanswered(), none, earlier.now)
+      prove before.could_be_waiting()
+      prove not can_strand(before, waited, day.now)
+      same_canyon_same_danger(before, after, waited, after.trip.unanswered(), day.now)
+    } else {
+      same_canyon_same_danger(after, after, after.trip, after.trip.unanswered(), day.now)
+    }
   }
 }

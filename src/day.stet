@@ -43,18 +43,40 @@ pub fn Descent.could_be_waiting(self) -> Bool {
   })
 }
 
-// Returns whether the message that was sent when the trip stood as `before` was heard in this cell,
-// and was all that would have been.
+// Returns whether the group has heard something in this cell, and wouldn't have but for the message
+// that was sent when the trip stood as `before`.
 fn Descent.is_only_answer(self, before: Trip) -> Bool {
   was_answered = before.outbox is not none or (before.cell == @trip.cell and before.has_heard)
-  @trip.has_heard and @trip.outbox is none and not was_answered
+  @trip.has_heard and not was_answered
 }
 
 // Takes back the latest message, which was sent when the trip stood as `before`. Returns false, and
 // does nothing, if it's too late.
 fn Descent.take_back(edit self, before: Trip) -> Bool {
-  // A group that's making for an exit turns back only when it hears CONTINUE or HOLD.
-  if @is_only_answer(before) and @trip.orders != :leave and @could_be_waiting() {
+  // It moves no group. Nor does it change the orders of one that's out of contact, making for an
+  // exit or holding.
+  spec was = old @trip
+  claim (@trip.stage, @trip.cell, @trip.minutes_in_cell, @trip.minutes_held)
+    == (was.stage, was.cell, was.minutes_in_cell, was.minutes_held)
+  claim if not @canyon.contact_points.has(was.cell)
+      or was.orders == :leave
+      or was.is_holding(@canyon) {
+    @trip.without_message() == was.without_message()
+  }
+
+  // A message that's still waiting can always be taken back, and the one that it replaced returns.
+  claim if was.outbox is not none {
+    result and @trip.outbox == before.outbox and @trip.without_message() == was.without_message()
+  }
+
+  if @trip.outbox is not none {
+    @trip.set_outbox(before.outbox)
+    return true
+  }
+
+  // Only another message turns a group from its exit, or brings it down.
+  is_committed = @trip.orders == :leave or @trip.is_holding(@canyon)
+  if @is_only_answer(before) and @could_be_waiting() and not is_committed {
     @trip = @trip.unanswered()
     return true
   }
@@ -158,7 +180,21 @@ pub fn Day.send(edit self, lane: Lane, message: Message) {
   if descent.trip.may_be_sent(message, descent.canyon) { descent.trip.send(message) }
 }
 
+// Says that this is `earlier` with a message to one group taken back. That changes what's waiting
+// at the base, and at most has a group that could be waiting on the radio do so again.
+pub spec fn Day.is_after_taking_back(self, earlier: Day, lane: Lane) -> Bool {
+  @wind == earlier.wind and @now == earlier.now and every other in 0..3 {
+    (before, trip) = (earlier.descents[other], @descents[other].trip)
+    @descents[other] == if other == lane { Descent { ..before, trip } } else { before }
+      and (trip.without_message() == before.trip.without_message()
+        or (before.could_be_waiting() and trip == before.trip.unanswered()))
+  }
+}
+
 pub fn Day.take_back(edit self, lane: Lane, before: Trip) -> Bool {
+  claim @is_after_taking_back(old self, lane)
+  claim result or self == old self
+
   @descents[lane].take_back(before)
 }
 

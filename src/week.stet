@@ -96,6 +96,10 @@ pub fn Week.send(edit self, lane: Lane, message: Message) {
 }
 
 pub fn Week.take_back(edit self, lane: Lane, before: Trip) -> Bool {
+  claim @today.is_after_taking_back(old @today, lane)
+  claim self == Week { ..old self, today: @today }
+  claim @score() == (old self).score()
+
   @today.take_back(lane, before)
 }
 
