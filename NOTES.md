@@ -93,7 +93,7 @@
   each later contact point, would have finished the trip, or else whether other waits could have, or
   else a further hold, which includes staying up for longer. If not, it was a good call, and the time
   given is when the group that never waited is stranded. Quicker answers before that LEAVE aren't
-  considered.
+  considered, but going back to waiting is, if the last thing that it heard had ended its wait there.
 - A completed trip's verdict gives any minutes held, and the highest water in the group's cell, even
   if it passed below a hold. A lifted group's verdict gives the time.
 - The replay moves two minutes at a time, and keeps the evening's score on show.

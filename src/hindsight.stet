@@ -145,11 +145,21 @@ pub fn best_possible(day: Day) -> Int {
   day.descents.sum(descent => best_points(descent, Trip.new(descent.trip.pace), setting_off))
 }
 
+// Returns the trip as it stood before a step. If taking back its last answer would have had the
+// group waiting again, it's returned as waiting, since that leaves every choice open.
+fn open_to_choice(descent: Descent, index: Int) -> Trip {
+  trip = descent.steps[index].before
+  then = Descent { ..descent, trip, steps: copy descent.steps[..index] }
+  answered = then.steps.last_where(step => step.before.outbox is not none)
+  can_wait_again = answered is some(step) and not step.before.has_heard and then.could_be_waiting()
+  if can_wait_again { trip.unanswered() } else { trip.without_message() }
+}
+
 // Says that some messages would have completed the trip, from the last minute that the group began
 // without orders to leave. Only a completed trip earns 56 or more, and every one does.
 spec fn could_have_finished(descent: Descent) -> Bool {
   index = descent.steps.find_last_where(step => step.before.orders != :leave) else return false
-  most_points(descent, descent.steps[index].before, setting_off + index) >= 56
+  most_points(descent, open_to_choice(descent, index), setting_off + index) >= 56
 }
 
 // Returns a line on how a trip went, or none if it hasn't ended.
@@ -200,7 +210,7 @@ fn had_they_gone_on(descent: Descent) -> Text {
   // This is the step in which the group first heard the LEAVE that it obeyed.
   index = descent.steps.find_last_where(step => step.before.orders != :leave)
     else panic("every trip starts with orders to go on")
-  undecided = descent.steps[index].before.without_message()
+  undecided = open_to_choice(descent, index)
   start = minute_of(index) - 1
 
   var hurried = copy undecided, now = start

@@ -59,6 +59,22 @@ test "a call is judged from the first LEAVE since the last CONTINUE" {
   expect verdict(day.descents[0]) == expected
 }
 
+test "calling a group out isn't praised if taking back its answer would have let the flood go by" {
+  // This passes the junction below Black Slot's second contact point at 08:55.
+  bursts: List<Burst> = [Burst { slope: 0, from: at(8, 23), until: at(8, 24), rain: 40 }]
+  var script = Script { lane: 1, messages: [(at(8, 42), :go_on)], bursts }
+  var day = script.day_at(at(8, 43))
+  expect day.take_back(1, script.descent_at(at(8, 42)).trip)
+  expect day.descents[1].left_alone(day.now).0.stage == :completed
+
+  script.messages.push((at(8, 43), :leave))
+  expect on_script(script) == "Safe, but with the right waits, they could have finished."
+
+  // After a second answer, u no longer brings the wait back.
+  script.messages = [(at(8, 42), :go_on), (at(8, 43), :go_on), (at(8, 44), :leave)]
+  expect on_script(script) == "A good call. A flood would have caught them at 08:58."
+}
+
 fn on_script(script: Script) -> Text? { verdict(script.played().descents[script.lane]) }
 
 test "calling a group out isn't praised if a hold would have let the flood go by" {
@@ -131,6 +147,20 @@ fn called_out_at(day: Day, guide: Str) -> Minute {
   heard else panic("it wasn't called out")
 }
 
+// Returns whether the group could no longer wait where it was just before `heard`. A single answer
+// can be taken back, if the group came there meaning to go on and hasn't held.
+fn is_wait_over(descent: Descent, heard: Minute) -> Bool {
+  start = descent.step_at(heard).before
+  if not start.has_heard { return start.orders == :hold }
+
+  here = descent.steps[..heard - setting_off - 1]
+    .map(step => step.before)
+    .filter(trip => trip.cell == start.cell)
+  here.count(trip => trip.outbox is not none) > 1
+    or here[0].orders != :go_on
+    or here[0].minutes_held != start.minutes_held
+}
+
 // A model that works by timetables, and doesn't play the trip. Returns none if the group could have
 // finished from `heard` on, waiting up to `patience` minutes at each contact point. Otherwise it
 // returns when the last timetable that it tried meets a flood.
@@ -138,7 +168,7 @@ fn caught_at(descent: Descent, heard: Minute, patience: Int) -> Minute? {
   start = descent.step_at(heard).before
   var arrivals: List<Minute> = [heard - 1 - start.minutes_in_cell], caught: Minute? = none
   for cell in start.cell..canyon_length {
-    is_answered = cell == start.cell and (start.has_heard or start.orders == :hold)
+    is_answered = cell == start.cell and is_wait_over(descent, heard)
     longest = if descent.canyon.contact_points.has(cell) and not is_answered { patience } else { 0 }
     for arrival in replace(edit arrivals, []) {
       for wait in 0..=longest {
@@ -180,7 +210,7 @@ fn best_by_timetable(descent: Descent, heard: Minute) -> Int {
   start = descent.step_at(heard).before
   var held_by_arrival = Map.of_pairs([(heard - 1, Int(start.minutes_held))]), best = -200
   for cell in start.cell..canyon_length {
-    is_answered = cell == start.cell and (start.has_heard or start.orders == :hold)
+    is_answered = cell == start.cell and is_wait_over(descent, heard)
     wait = if descent.canyon.contact_points.has(cell) and not is_answered { 8 } else { 0 }
     left = start.pace - 1 - if cell == start.cell { start.minutes_in_cell } else { 0 }
     for arrival, held in replace(edit held_by_arrival, Map()) {
