@@ -21,6 +21,11 @@ left. It hears you only at an `R` or an `H`, and can climb out only at an `E`.
 An `H` is high ground. HOLD keeps a group there, safe from any flood, or sends it nonstop from an `R`
 to the next `H`. CONTINUE or LEAVE brings it down, even into a flood.
 
+You can take back your latest message to a group, at no cost, and any that it replaced is waiting
+again. That always works until the message is heard. After that, it's too late to change the group's
+orders if it's out of contact or holding. Otherwise u sends it its earlier orders, or lets it go back
+to waiting for an answer.
+
 A completed trip earns 100 points, less one for every two minutes held, and an exit earns what's
 written below it. A stranded group costs 200. One whose holds total 90 minutes is lifted out, and
 costs 50.
@@ -36,6 +41,7 @@ It needs a color terminal of at least 80 by 24.
 |-|-|
 | 1, 2, 3, ↑, ↓ | Choose a group |
 | c, l, h | Send it CONTINUE, LEAVE or HOLD |
+| u | Take back your latest message to it |
 | Space, f | Pause, or change speed |
 | ←, → | In the evening, replay the day with the real water shown |
 | Enter, ?, q | Go on, read the guide, quit (which asks first during a week) |
@@ -56,7 +62,7 @@ Each of these holds whenever the game gives an answer. That it never crashes or 
 
 **The groups**
 - A group starts at the top of its canyon, meaning to go on, and with no message on its way.
-- A group hears a message only at a contact point, and one that's waiting is heard at the next.
+- A group hears a message only at a contact point, and one that's left waiting is heard at the next.
   The game knows exactly whether a group will be in contact again, unless a flood catches it first.
   Showing that as "can't reach them" is only tested.
 - Apart from its holds, a group crosses each cell at its own pace, and waits only at a contact point,
@@ -69,20 +75,22 @@ Each of these holds whenever the game gives an answer. That it never crashes or 
 - A group climbs out exactly when it's at an exit and the last thing it heard was LEAVE. Short of
   that or the finish, it's stranded exactly when its place is flooded and it isn't holding.
 - A group that's making for an exit always has a countdown. It's exact, unless the group hears a
-  different message or a flood catches it. The same goes for one that's making for high ground. That
-  there's always such a place ahead, and that the countdown is on show all the way, are only tested.
+  different message or a flood catches it. The same goes for one that's making for high ground, unless
+  its HOLD is taken back at the R. That there's always such a place ahead, and that the countdown is
+  on show all the way, are only tested.
 
 **The game**
-- On any day of any week, a group that you've handled with care is never stranded. Only four things
-  are careless: letting a group hear CONTINUE, letting its wait for an answer run out, letting it hear
-  HOLD at an R, and bringing it down from a hold. Each is careless only during a warning, which is
-  while a gauge has reported half a flood or more that's level with the group or behind it. There's
-  always a careful choice. That WARNING, and a yellow or red bar above the group or to its left, are
-  on show just then is only tested.
+- On any day of any week, a group that you've handled with care is never stranded, whatever you take
+  back. Only four things are careless: letting a group hear CONTINUE (even one that u sent), letting
+  its wait for an answer run out, letting it hear HOLD at an R, and bringing it down from a hold. Each
+  is careless only during a warning, which is while a gauge has reported half a flood or more that's
+  level with the group or behind it. There's always a careful choice. That WARNING, and a yellow or
+  red bar above the group or to its left, are on show just then is only tested.
 - The verdict is "A good call" exactly when the group climbed out, and no messages, waits or holds
   could have finished the trip from the minute that it heard the LEAVE that it obeyed. A day's
   "possible" score is the most that any messages could have earned, with holds at their price. The
-  rest of a verdict, including its time and whether it says "with a hold", is only tested.
+  rest of a verdict, including its time and whether it says "with a hold", is only tested. So is that
+  the verdict counts a wait that u could have brought back, and that u can't beat "possible".
 - A completed trip is worth 100, less one for every two whole minutes held. A stranding is worth -200,
   being lifted out -50, and a climb out from 0 to 35. It's added to the score once, in the minute that
   it ends, and the score is kept until the week's results.
@@ -92,6 +100,13 @@ Each of these holds whenever the game gives an answer. That it never crashes or 
   clock plays one minute in each. Neither happens behind the guide or the question before quitting,
   and the clock doesn't tick while it's paused. The evening comes just when the last trip has ended.
   Which key does what, and how often the clock ticks, are only tested.
+- Taking a message back touches no other group, moves nobody and costs nothing. If the clock hasn't
+  ticked since the message was sent, the week is exactly as it was before. One that's still waiting
+  can always be taken back. It goes back one step, and does nothing once the trip has ended, or
+  behind the guide or the question.
+- The orders of a group that's out of contact, making for an exit or holding change only when it
+  hears a message, and never by u alone. What else u does about a message that has been heard, and
+  its notices, are only tested.
 - Going on leads from each evening to the next morning, and from Friday's to the results. Choosing a
   group, pausing, changing speed, the guide, the question and the replay all leave the week as it was.
 
