@@ -22,9 +22,12 @@ An `H` is high ground. HOLD keeps a group there, safe from any flood, or sends i
 to the next `H`. CONTINUE or LEAVE brings it down, even into a flood.
 
 You can take back your latest message to a group, at no cost, and any that it replaced is waiting
-again. That always works until the message is heard. After that, it's too late to change the group's
-orders if it's out of contact or holding. Otherwise u sends it its earlier orders, or lets it go back
-to waiting for an answer.
+again. That always works until the message is heard. If it has been heard and changed the group's
+orders, it's too late while the group is out of contact or holding. Otherwise u sends the group its
+earlier orders, or lets it go back to waiting for an answer.
+
+So u can send a message, and the group obeys it like any other. Taking back a LEAVE that was heard may
+send CONTINUE during a warning, and a LEAVE that's waiting again brings a holding group down.
 
 A completed trip earns 100 points, less one for every two minutes held, and an exit earns what's
 written below it. A stranded group costs 200. One whose holds total 90 minutes is lifted out, and
@@ -80,33 +83,34 @@ Each of these holds whenever the game gives an answer. That it never crashes or 
   on show all the way, are only tested.
 
 **The game**
-- On any day of any week, a group that you've handled with care is never stranded, whatever you take
-  back. Only four things are careless: letting a group hear CONTINUE (even one that u sent), letting
-  its wait for an answer run out, letting it hear HOLD at an R, and bringing it down from a hold. Each
-  is careless only during a warning, which is while a gauge has reported half a flood or more that's
-  level with the group or behind it. There's always a careful choice. That WARNING, and a yellow or
-  red bar above the group or to its left, are on show just then is only tested.
+- A group that you've handled with care is never stranded, and there's always a careful choice. Only
+  four things are careless, and only during a warning: letting a group hear CONTINUE, letting its wait
+  for an answer run out, letting it hear HOLD at an R, and bringing it down from a hold. A message
+  counts when it's heard, even if you sent it before the warning, or u sent it or brought it back.
+- A warning lasts while a gauge has reported half a flood or more that's level with the group or
+  behind it. Showing that as WARNING, and as a yellow or red bar, is only tested.
 - The verdict is "A good call" exactly when the group climbed out, and no messages, waits or holds
-  could have finished the trip from the minute that it heard the LEAVE that it obeyed. A day's
-  "possible" score is the most that any messages could have earned, with holds at their price. The
-  rest of a verdict, including its time and whether it says "with a hold", is only tested. So is that
-  the verdict counts a wait that u could have brought back, and that u can't beat "possible".
+  could have finished the trip from where it stood when it heard the LEAVE that it obeyed. Working out
+  where it stood, and whether u could have had it waiting again, is only tested. So is the rest of a
+  verdict, including its time and whether it says "with a hold".
+- A day's "possible" score is the most that any messages could have earned, with holds at their
+  price. That u can't beat it is only tested.
 - A completed trip is worth 100, less one for every two whole minutes held. A stranding is worth -200,
   being lifted out -50, and a climb out from 0 to 35. It's added to the score once, in the minute that
   it ends, and the score is kept until the week's results.
-- HOLD isn't sent to a group that's past its last H, and leaves its waiting message alone. Showing
-  "No high ground ahead" is only tested.
+- If you try to send HOLD to a group that's past its last H, nothing is sent, and its waiting message
+  is left alone. Showing "No high ground ahead" is only tested.
 - A message goes to the chosen group alone, and changes nothing else in the canyons. A tick of the
   clock plays one minute in each. Neither happens behind the guide or the question before quitting,
   and the clock doesn't tick while it's paused. The evening comes just when the last trip has ended.
   Which key does what, and how often the clock ticks, are only tested.
-- Taking a message back touches no other group, moves nobody and costs nothing. If the clock hasn't
-  ticked since the message was sent, the week is exactly as it was before. One that's still waiting
-  can always be taken back. It goes back one step, and does nothing once the trip has ended, or
-  behind the guide or the question.
-- The orders of a group that's out of contact, making for an exit or holding change only when it
-  hears a message, and never by u alone. What else u does about a message that has been heard, and
-  its notices, are only tested.
+- Taking a message back touches no other group, moves nobody and costs nothing. It goes back one
+  step, and does nothing once the trip has ended, or behind the guide or the question.
+- If you send a message and take it straight back, the week is exactly as it was. That u still takes
+  it back after other keys, or after the clock has ticked, is only tested.
+- A group that's out of contact, making for an exit or holding gets new orders only by hearing a
+  message, which may be one that u sent or brought back. Which message that is, when it's too late,
+  and u's notices are only tested.
 - Going on leads from each evening to the next morning, and from Friday's to the results. Choosing a
   group, pausing, changing speed, the guide, the question and the replay all leave the week as it was.
 
