@@ -15,8 +15,8 @@ const down = "\x1b[B"
 type Player { app: App, session: ui.Session }
 
 // Starts as Monday's groups set off.
-fn Player.new() -> Player {
-  var player = Player { app: App.new(1), session: ui.Session.new((80, 24)) }
+fn Player.new(seed: Int = 1) -> Player {
+  var player = Player { app: App.new(seed), session: ui.Session.new((80, 24)) }
   player.press("\r\r\r")
   player
 }
@@ -397,11 +397,7 @@ test "a week of holding has every group lifted out, in the evenings and in the r
 }
 
 // On this seed's Monday, the quick group is in Fern Gorge, which stays dry.
-fn Player.on_dry_day() -> Player {
-  var player = Player { app: App.new(5), session: ui.Session.new((80, 24)) }
-  player.press("\r\r\r")
-  player
-}
+fn Player.on_dry_day() -> Player { Player.new(5) }
 
 fn Player.fern_gorge(self) -> day.Descent { @app.week.today.descents[0] }
 fn Player.title(edit self) -> Text { @screen().lines()[2] }
@@ -629,4 +625,15 @@ test "taking back a CONTINUE that the group has acted on changes nothing" {
   untouched = player.app.week
   player.press("u")
   expect player.title().contains("CONTINUE taken back") and player.app.week == untouched
+}
+
+test "u doesn't bring a holding group down by a LEAVE that was mended long before" {
+  var player = Player.new(23)
+  player.press_at(at(8, 1), "h")
+  player.press_at(at(8, 20), "lh")
+  player.press_at(at(8, 31), "u")
+  pressed = player.lane()
+  player.play_until(at(8, 32))
+  expect player.lane().contains("Holding on high ground, 68 min left")
+  expect pressed.contains("Too late to take back") and pressed.contains("HOLD heard")
 }
