@@ -40,6 +40,15 @@ pub type App {
     @week == old @week and @screen == old @screen
   }
 
+  // Once a group's messages have been heard, none is waiting until the player sends another.
+  claim every method except [send] {
+    every lane in 0..3 {
+      if (old @week).today.descents[lane].trip.outbox is none {
+        @week.today.descents[lane].trip.outbox is none
+      }
+    }
+  }
+
 pub fn App.new(seed: Int) -> App { App { week: Week.new(seed) } }
 
 // Goes on from a screen that's only there to be read.

@@ -1,4 +1,5 @@
 import random { Rng }
+import ./day { Descent }
 import ./hindsight
 
 fn App.watching(seed: Int) -> App {
@@ -69,4 +70,36 @@ test "u leaves each group where messages alone could have had it" (seed: Int) {
   }
 
   expect app.week.today.points() <= hindsight.best_possible(app.week.today)
+}
+
+test "u is too late for any heard message, unless it ended a wait just there" (seed: Int) {
+  set_time_limit(120s)
+  var app = App.watching(seed), rng = random.new(seed)
+
+  // How each trip stood as its latest message was heard.
+  var hearings: [Trip?; 3] = [none; 3]
+  while app.screen == :watching {
+    app.fumble(edit rng)
+    Descent { trip, canyon, .. } = app.week.today.descents[app.selected]
+    may_press = trip.stage == :descending and trip.outbox is none and rng.below(2) == 0
+    if may_press and hearings[app.selected].take() is some(then) and then.outbox is some(message) {
+      ended_wait = then.is_waiting_for_word(canyon) and then.cell == trip.cell
+      is_at_r = not canyon.high_ground().has(trip.cell)
+      app.take_back()
+      if ended_wait and (message == :go_on or (message == :hold and is_at_r)) {
+        expect app.notices[app.selected] == :taken_back(message)
+        expect app.trip() == app.trip_if_untold()
+      } else {
+        expect app.notices[app.selected] == :too_late and app.trip() == trip
+      }
+    }
+
+    for lane, descent in app.week.today.descents {
+      if descent.trip.is_in_contact(descent.canyon) and descent.trip.outbox is not none {
+        hearings[lane] = descent.trip
+      }
+    }
+
+    app.tick()
+  }
 }
