@@ -1,16 +1,7 @@
 # Notes
 
 ## Open questions about the spec
-- The ticket has u take a message back "at any time", but its cases are all of messages that haven't
-  been heard. For some that have, it clashes with the rules below, and the rules are kept:
-  - Out of contact, a group can't learn that its orders have changed (rules 4 and 8). So u says "Too
-    late to take back". Should it leave the earlier orders waiting for the next contact point instead?
-  - It's also too late for a HOLD that has put the group on high ground. It would come down without
-    being told to, and a wait after a hold could beat "possible" (rules 10 and 11). Should u count as
-    telling it to CONTINUE?
-  - A group that has heard LEAVE turns from the exit only for CONTINUE or HOLD (rule 8). So while it's
-    in contact, u sends it its earlier orders, and it doesn't wait again at that contact point. Should
-    rule 8 make an exception, so that it does?
+None.
 
 ## Rules that must always hold
 1. Every flood comes from rain that ran off upstream, and the water takes time to get there. Enough
@@ -31,18 +22,16 @@
 11. "Possible" is the most that any messages could have earned, with holds at their price.
 12. Taking a message back touches no other group.
 13. If I pause, send a message and take it back, the day plays out just as if I'd sent nothing.
+14. Once my latest message has been heard, u never leaves a message waiting.
 
 ## Taking a message back
-- u takes back the latest message to the chosen group, at no cost. One that it replaced is waiting
-  again. A HOLD that was refused isn't a message. Once the trip has ended, u does nothing.
+- u takes back the latest message to the chosen group, at no cost. If that hasn't been heard, one that
+  it replaced is waiting again. A HOLD that was refused isn't a message. Once the trip has ended, u
+  does nothing.
 - It goes back one step. A second u, even after one that was too late, or one before any message to
   that group today, says "Nothing to take back".
-- If a CONTINUE, or a HOLD at an R, ended a wait and the group is still there, it goes back to waiting
-  for the minutes that it would have had left. A CONTINUE that it has acted on is taken back with no
-  effect, if it was going on anyway.
-- Any other heard message that changed the group's orders is taken back by radio: u sends the message
-  that it replaced, or else the earlier orders. That's too late if the group is out of contact or
-  holding. It's also too late whenever HOLD would have to be sent past the last H.
+- A group that goes back to waiting has the minutes that it would have had left. An answer that was
+  sent ahead counts as ending a wait.
 - A title line has one notice: "LEAVE taken back" or the like, "Nothing to take back", "Too late to
   take back" or "No high ground ahead". It stays until the next c, l, h or u for that group, or until
   its trip ends.

@@ -21,13 +21,9 @@ left. It hears you only at an `R` or an `H`, and can climb out only at an `E`.
 An `H` is high ground. HOLD keeps a group there, safe from any flood, or sends it nonstop from an `R`
 to the next `H`. CONTINUE or LEAVE brings it down, even into a flood.
 
-You can take back your latest message to a group, at no cost, and any that it replaced is waiting
-again. That always works until the message is heard. If it has been heard and changed the group's
-orders, it's too late while the group is out of contact or holding. Otherwise u sends the group its
-earlier orders, or lets it go back to waiting for an answer.
-
-So u can send a message, and the group obeys it like any other. Taking back a LEAVE that was heard may
-send CONTINUE during a warning, and a LEAVE that's waiting again brings a holding group down.
+You can take back your latest message to a group until it's heard, at no cost, and any that it
+replaced is waiting again. After that it's too late, with one exception: if a CONTINUE, or a HOLD at
+an `R`, ended a wait and the group is still there, it goes back to waiting, with no message on its way.
 
 A completed trip earns 100 points, less one for every two minutes held, and an exit earns what's
 written below it. A stranded group costs 200. One whose holds total 90 minutes is lifted out, and
@@ -86,7 +82,7 @@ Each of these holds whenever the game gives an answer. That it never crashes or 
 - A group that you've handled with care is never stranded, and there's always a careful choice. Only
   four things are careless, and only during a warning: letting a group hear CONTINUE, letting its wait
   for an answer run out, letting it hear HOLD at an R, and bringing it down from a hold. A message
-  counts when it's heard, even if you sent it before the warning, or u sent it or brought it back.
+  counts when it's heard, even if you sent it before the warning, or u brought it back.
 - A warning lasts while a gauge has reported half a flood or more that's level with the group or
   behind it. Showing that as WARNING, and as a yellow or red bar, is only tested.
 - The verdict is "A good call" exactly when the group climbed out, and no messages, waits or holds
@@ -108,9 +104,9 @@ Each of these holds whenever the game gives an answer. That it never crashes or 
   step, and does nothing once the trip has ended, or behind the guide or the question.
 - If you send a message and take it straight back, the week is exactly as it was. That u still takes
   it back after other keys, or after the clock has ticked, is only tested.
-- A group that's out of contact, making for an exit or holding gets new orders only by hearing a
-  message, which may be one that u sent or brought back. Which message that is, when it's too late,
-  and u's notices are only tested.
+- Once your messages to a group have been heard, none is waiting until you send another, whatever u
+  does. A group that's out of contact, making for an exit or holding gets new orders only by hearing
+  a message. Just when another goes back to waiting, and u's notices, are only tested.
 - Going on leads from each evening to the next morning, and from Friday's to the results. Choosing a
   group, pausing, changing speed, the guide, the question and the replay all leave the week as it was.
 

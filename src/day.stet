@@ -43,11 +43,11 @@ pub fn Descent.could_be_waiting(self) -> Bool {
   })
 }
 
-// Returns whether the group has heard something in this cell, and wouldn't have but for the message
-// that was sent when the trip stood as `before`.
-fn Descent.is_only_answer(self, before: Trip) -> Bool {
-  was_answered = before.outbox is not none or (before.cell == @trip.cell and before.has_heard)
-  @trip.has_heard and not was_answered
+// Returns whether the latest message ended a wait in the group's cell. It was sent when the trip
+// stood as `before`, and has been heard.
+fn Descent.ended_wait_here(self, before: Trip) -> Bool {
+  was_answered = before.cell == @trip.cell and before.has_heard
+  @trip.has_heard and not was_answered and @could_be_waiting()
 }
 
 // Takes back the latest message, which was sent when the trip stood as `before`. Returns false, and
@@ -76,21 +76,8 @@ fn Descent.take_back(edit self, before: Trip) -> Bool {
 
   // Only another message turns a group from its exit, or brings it down.
   is_committed = @trip.orders == :leave or @trip.is_holding(@canyon)
-  if @is_only_answer(before) and @could_be_waiting() and not is_committed {
-    @trip = @trip.unanswered()
-    return true
-  }
-
-  // Any other that has heard new orders has to be given its old ones by radio, and u never brings
-  // one down from the hold that it's taking back.
-  has_new_orders = @trip.orders != before.orders
-  if has_new_orders and (not @trip.is_in_contact(@canyon) or @trip.is_holding(@canyon)) {
-    return false
-  }
-
-  earlier: Message? = if has_new_orders { before.outbox else before.orders } else { before.outbox }
-  if earlier is some(message) and not @trip.may_be_sent(message, @canyon) { return false }
-  @trip.set_outbox(earlier)
+  if is_committed or not @ended_wait_here(before) { return false }
+  @trip = @trip.unanswered()
   true
 }
 
@@ -180,12 +167,13 @@ pub fn Day.send(edit self, lane: Lane, message: Message) {
   if descent.trip.may_be_sent(message, descent.canyon) { descent.trip.send(message) }
 }
 
-// Says that this is `earlier` with a message to one group taken back. That changes what's waiting
-// at the base, and at most has a group that could be waiting on the radio do so again.
+// Says that this is `earlier` with a message to one group taken back. That sends nothing, and in
+// the canyon, at most has a group that could be waiting on the radio do so again.
 pub spec fn Day.is_after_taking_back(self, earlier: Day, lane: Lane) -> Bool {
   @wind == earlier.wind and @now == earlier.now and every other in 0..3 {
     (before, trip) = (earlier.descents[other], @descents[other].trip)
     @descents[other] == if other == lane { Descent { ..before, trip } } else { before }
+      and (trip.outbox is none or before.trip.outbox is not none)
       and (trip.without_message() == before.trip.without_message()
         or (before.could_be_waiting() and trip == before.trip.unanswered()))
   }

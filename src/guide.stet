@@ -57,7 +57,7 @@ pub fn draw() -> Frame {
   frame.append(" Ask whether they can reach an H, the exit after the next R, or the", Style {})
   explain(edit frame, 18, "", faint, ["finish. Rain that's still building will be worse by then."])
   explain(edit frame, 19, "u", strong, [
-    "Takes back your latest message. Once it's heard, it may be too late.",
+    "Takes back your latest message. Once heard, it's usually too late.",
   ])
   explain(edit frame, 20, "WARNING", warning_style, [
     "A heavy or flooding bar is above the group or to its left. Many are",

@@ -548,22 +548,24 @@ test "it's too late for a LEAVE that was heard, once the group is out of contact
   expect player.title().contains("Nothing to take back") and player.ending() == ("08:15", 5)
 }
 
-test "a LEAVE that was heard is taken back by radio, while the group is in contact" {
-  var player = Player.on_dry_day()
+test "it's too late for a LEAVE that was heard, even while the group is in contact" {
+  var player = Player.new(each(5, 35))
   player.press_at(at(8, 6), "l")
   player.press_at(each(at(8, 7), at(8, 8)), "u")
-  expect player.title().contains("LEAVE taken back")
-  expect player.lane().contains("CONTINUE sent, not heard yet")
-  player.play_until(at(8, 33))
-  expect player.lane().contains("ON THE RADIO") and player.ending() == ("09:48", 100)
+  expect player.title().contains("Too late to take back")
+  expect player.lane().contains("LEAVE heard") and player.fern_gorge().trip.outbox is none
+  expect player.ending() == ("08:15", 5)
 }
 
-test "a group that was brought down holds again, if that's taken back before it moves on" {
+test "it's too late for a message that has brought a group down, though h still holds it again" {
   var player = Player.on_dry_day()
   player.press_at(at(8, 6), "h")
   player.press_at(at(8, 27), each("c", "l"))
-  player.press_at(at(8, 28), "u")
-  expect player.title().contains("taken back")
+  player.play_until(at(8, 28))
+  untouched = player.app.week
+  player.press("u")
+  expect player.title().contains("Too late to take back") and player.app.week == untouched
+  player.press("h")
   player.play_until(at(8, 29))
   expect player.lane().contains("Holding on high ground, 68 min left")
 }
@@ -578,12 +580,33 @@ test "it's too late for a HOLD that has a group making for high ground, or holdi
   expect player.title().contains("Too late to take back") and player.app.week == untouched
 }
 
-test "a message that was replaced is waiting again, even if the later one has been heard" {
-  (keys, pressed) = each(("hl", at(8, 7)), ("hc", at(8, 7)), ("hc", at(8, 20)))
+test "a message that was replaced doesn't return once the later one has been heard" {
+  (keys, pressed, notice) = each(
+    ("hl", at(8, 7), "Too late to take back"),
+    ("hc", at(8, 7), "CONTINUE taken back"),
+    ("hc", at(8, 20), "Too late to take back"),
+  )
   var player = Player.on_dry_day()
   player.press(keys)
   player.press_at(pressed, "u")
-  expect player.title().contains("taken back") and player.lane().contains("HOLD sent, not heard")
+  expect player.title().contains(notice) and player.fern_gorge().trip.outbox is none
+}
+
+test "a group waits again without the LEAVE that its answer replaced, until it has moved on" {
+  var player = Player.new(1)
+  player.press_at(at(8, 6), "lc")
+  if each(true, false) {
+    player.press_at(at(8, 7), "u")
+    expect player.title().contains("CONTINUE taken back")
+    expect player.lane().contains("ON THE RADIO, going on in 10 min")
+  } else {
+    player.press_at(at(8, 10), "u")
+    expect player.title().contains("Too late to take back")
+    player.play_until(at(8, 33))
+    expect player.lane().contains("ON THE RADIO, going on in 11 min")
+  }
+
+  expect player.fern_gorge().needs_answer()
 }
 
 test "u doesn't send HOLD past the last H" {
@@ -619,12 +642,12 @@ test "taking a second answer back leaves the first one heard" {
   expect player.lane().contains("CONTINUE heard") and player.ending() == ("09:48", 100)
 }
 
-test "taking back a CONTINUE that the group has acted on changes nothing" {
+test "it's too late for a CONTINUE that the group has acted on" {
   var player = Player.on_dry_day()
   player.play_until(each(at(8, 9), at(8, 33)))
   untouched = player.app.week
   player.press("u")
-  expect player.title().contains("CONTINUE taken back") and player.app.week == untouched
+  expect player.title().contains("Too late to take back") and player.app.week == untouched
 }
 
 test "u doesn't bring a holding group down by a LEAVE that was mended long before" {
