@@ -660,3 +660,22 @@ test "u doesn't bring a holding group down by a LEAVE that was mended long befor
   expect player.lane().contains("Holding on high ground, 68 min left")
   expect pressed.contains("Too late to take back") and pressed.contains("HOLD heard")
 }
+
+test "the game pauses before a CONTINUE that was sent ahead is heard during a warning" {
+  var player = Player.new(96)
+  player.press("cf")
+  player.wait(3s)
+  expect player.screen().contains("08:08   PAUSED")
+  expect player.title().contains("Still send CONTINUE?") and player.title().contains("WARNING")
+  if each(true, false) {
+    player.press("h ")
+    player.wait(100ms)
+    expect player.screen().contains("Monday 08:09")
+    expect player.lane().contains("Holding on high ground, 89 min left")
+  } else {
+    player.press(" ")
+    expect not player.screen().contains("Still send")
+    for _ in at(8, 8)..at(8, 39) { expect player.time_minute() <= 900ms }
+    expect player.ending() == ("08:39", -200)
+  }
+}
