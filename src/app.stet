@@ -1,4 +1,5 @@
 // The state of the interface, and what the player can do to it.
+import ./care
 import ./day { Lane }
 import ./slope { Minute }
 import ./trip { Message, Trip }
@@ -168,6 +169,11 @@ pub fn App.tick(edit self) {
   claim @week.score() == (old @week).score() + @week.today.points_since(old @week.today)
   claim self == App { ..old self, week: @week, screen: @screen, replayed: @replayed }
   claim @screen == if @week.today.is_over() { :evening } else { old @screen }
+
+  // It stops the clock just if the next minute would have a group hear a careless message.
+  claim @is_paused == any lane in 0..3 {
+    care.has_careless_message(@week.today.descents[lane], @week.today.now)
+  }
 
   @week.advance()
   if @week.today.is_over() {

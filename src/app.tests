@@ -1,6 +1,8 @@
 import random { Rng }
 import ./day { Descent }
 import ./hindsight
+import ./island
+import ./warning { shows_warning }
 
 fn App.watching(seed: Int) -> App {
   var app = App.new(seed)
@@ -101,5 +103,45 @@ test "u is too late for any heard message, unless it ended a wait just there" (s
     }
 
     app.tick()
+  }
+}
+
+// Returns whether the group is about to hear a message that the guide warns against.
+fn is_at_risk(descent: Descent, now: Minute) -> Bool {
+  Descent { trip, canyon, river, .. } = descent
+  is_at_h = canyon.high_ground().has(trip.cell)
+  trip.is_in_contact(canyon)
+    and shows_warning(river, trip.cell, now)
+    and (trip.outbox, is_at_h, trip.orders) is (some(:go_on), _, _)
+      | (some(:hold), false, _)
+      | (some(:leave), true, :hold)
+}
+
+test "the game pauses just for careless messages sent ahead, even if u brings one back" (
+  seed: Int,
+) {
+  set_time_limit(120s)
+  morning = App.watching(seed)
+  var rng = random.new(seed)
+  for _ in 0..8 {
+    var app = copy morning
+    while app.screen == :watching {
+      var is_due = false
+      for lane in 0..3 {
+        app.select(lane)
+        if is_at_risk(app.week.today.descents[lane], app.week.today.now) { is_due = true }
+        if app.trip().is_in_contact(island.canyons[lane]) {
+          if rng.below(2) == 0 { app.take_back() }
+        } else if Message.all.get(rng.below(6)) is some(message) {
+          app.send(message)
+        }
+
+        if is_at_risk(app.week.today.descents[lane], app.week.today.now) { is_due = true }
+      }
+
+      expect app.is_paused == is_due
+      if app.is_paused { app.toggle_pause() }
+      app.tick()
+    }
   }
 }

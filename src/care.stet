@@ -37,6 +37,13 @@ pub spec fn is_careful(descent: Descent, trip: Trip, message: Message?, now: Int
   }
 }
 
+// Says that the group is about to hear a message that's careless.
+pub spec fn has_careless_message(descent: Descent, now: Int) -> Bool {
+  descent.trip.stage == :descending
+    and descent.trip.outbox is not none
+    and not is_careful(descent, descent.trip, descent.trip.outbox, now)
+}
+
 // Care never asks the impossible. HOLD is careful on high ground, and so is leaving a group to hold
 // there. For any other group, LEAVE is.
 pub proof fn care_is_always_possible(descent: Descent, trip: Trip, now: Int) {
