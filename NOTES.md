@@ -1,7 +1,10 @@
 # Notes
 
 ## Open questions about the spec
-None.
+- A group can arrive under WARNING with a careful message waiting, and u in that minute can bring back
+  a careless one that was sent ahead. The ticket leaves such a u as it was, but that would break
+  rule 15. So the game pauses then, and says "Still send CONTINUE?" or the like in place of "HOLD
+  taken back". Is that the notice you want?
 
 ## Rules that must always hold
 1. Every flood comes from rain that ran off upstream, and the water takes time to get there. Enough
@@ -23,6 +26,7 @@ None.
 12. Taking a message back touches no other group.
 13. If I pause, send a message and take it back, the day plays out just as if I'd sent nothing.
 14. Once my latest message has been heard, u never leaves a message waiting.
+15. No group hears a careless message that I sent ahead, unless the game has first paused for me.
 
 ## Taking a message back
 - u takes back the latest message to the chosen group, at no cost. If that hasn't been heard, one that
@@ -35,6 +39,8 @@ None.
 - A title line has one notice: "LEAVE taken back" or the like, "Nothing to take back", "Too late to
   take back" or "No high ground ahead". It stays until the next c, l, h or u for that group, or until
   its trip ends.
+- "Still send CONTINUE?" or the like replaces that notice, which doesn't return. Resuming clears no
+  other notice, and c, l, h and u don't resume.
 
 ## Holding
 - Each canyon's first and third contact points are high ground. A group whose last heard message is

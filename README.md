@@ -25,6 +25,11 @@ You can take back your latest message to a group until it's heard, at no cost, a
 replaced is waiting again. After that it's too late, with one exception: if a CONTINUE, or a HOLD at
 an `R`, ended a wait and the group is still there, it goes back to waiting, with no message on its way.
 
+If a group reaches an `R` or an `H` during a WARNING, and the message that you sent ahead would be
+careless there, the game pauses and asks "Still send CONTINUE?" or the like. That's any CONTINUE, a
+HOLD at an `R`, or a LEAVE that would bring it down from a hold. Change the message if you like, and
+press Space.
+
 A completed trip earns 100 points, less one for every two minutes held, and an exit earns what's
 written below it. A stranded group costs 200. One whose holds total 90 minutes is lifted out, and
 costs 50.
@@ -83,6 +88,10 @@ Each of these holds whenever the game gives an answer. That it never crashes or 
   four things are careless, and only during a warning: letting a group hear CONTINUE, letting its wait
   for an answer run out, letting it hear HOLD at an R, and bringing it down from a hold. A message
   counts when it's heard, even if you sent it before the warning, or u brought it back.
+- A tick of the clock pauses the game exactly when it leaves a group about to hear a careless message,
+  and gives each such group its "Still send" notice. It also pauses if u puts a careless message in
+  place of a careful one that was sent ahead. Drawing that notice, clearing it, and that the pause
+  lasts until Space are only tested.
 - A warning lasts while a gauge has reported half a flood or more that's level with the group or
   behind it. Showing that as WARNING, and as a yellow or red bar, is only tested.
 - The verdict is "A good call" exactly when the group climbed out, and no messages, waits or holds

@@ -3,13 +3,19 @@ import ./care
 import ./day { Lane }
 import ./slope { Minute }
 import ./trip { Message, Trip }
+import ./warning { careless_message }
 import ./weather { setting_off }
 import ./week { Week }
 
 pub type Screen = title | morning | watching | evening | results
 
-// What a group's title line says about the last key that was meant for it.
-pub type Notice = no_high_ground | taken_back(Message) | nothing_to_take_back | too_late
+// What a group's title line says about the last key that was meant for it, or about a pause.
+pub type Notice =
+  | no_high_ground
+  | taken_back(Message)
+  | nothing_to_take_back
+  | too_late
+  | still_send(Message)
 
 // A message, and how its trip stood just before it was sent.
 pub data Sent { message: Message, before: Trip }
@@ -111,7 +117,8 @@ pub fn App.send(edit self, message: Message) {
 pub fn App.take_back(edit self) {
   proved require @shows_gauges()
   claim @week.today.is_after_taking_back(old @week.today, @selected)
-  claim self == App { ..old self, week: @week, notices: @notices, latest: @latest }
+  claim self
+    == App { ..old self, week: @week, notices: @notices, latest: @latest, is_paused: @is_paused }
   claim @week.score() == (old @week).score()
 
   // It touches no other group.
@@ -128,15 +135,37 @@ pub fn App.take_back(edit self) {
   claim if has_ended { self == old self } else { @latest[@selected] is none }
   claim if (old @latest)[@selected] is none { @week == old @week }
 
-  if @week.today.descents[@selected].trip.stage != :descending { return }
-  @notices[@selected] = match @latest[@selected].take() {
-    none => :nothing_to_take_back
-    some(sent) => if @week.take_back(@selected, sent.before) {
-      :taken_back(sent.message)
-    } else {
-      :too_late
-    }
+  // It stops the clock just if it puts a careless message in place of a careful one that was sent
+  // ahead.
+  spec chosen = (old @week).today.descents[old @selected]
+  spec was_sent_ahead =
+    (old @latest)[old @selected] is some(last) and not last.before.is_in_contact(chosen.canyon)
+  spec was_careful = not care.has_careless_message(chosen, (old @week).today.now)
+  claim @is_paused
+    == (old @is_paused
+      or (was_sent_ahead
+        and was_careful
+        and care.has_careless_message(@week.today.descents[@selected], @week.today.now)))
+
+  descent = @week.today.descents[@selected]
+  if descent.trip.stage != :descending { return }
+  sent = @latest[@selected].take() else {
+    @notices[@selected] = :nothing_to_take_back
+    return
   }
+
+  // If the group has just arrived without a pause, the message that returns may call for one.
+  may_pause = not sent.before.is_in_contact(descent.canyon)
+    and careless_message(descent, @week.today.now) is none
+  is_taken_back = @week.take_back(@selected, sent.before)
+  @notices[@selected] = if is_taken_back { :taken_back(sent.message) } else { :too_late }
+  if may_pause { @pause_if_careless(@selected) }
+}
+
+fn App.pause_if_careless(edit self, lane: Lane) {
+  message = careless_message(@week.today.descents[lane], @week.today.now) else return
+  @is_paused = true
+  @notices[lane] = :still_send(message)
 }
 
 // A message that's taken back before the clock ticks leaves no trace in the week. This is only here
@@ -154,8 +183,14 @@ pub fn is_undone(take app: App, message: Message) -> Bool {
 
 pub fn App.toggle_guide(edit self) { @is_reading_guide = not @is_reading_guide }
 pub fn App.toggle_quit_question(edit self) { @is_asked_to_quit = not @is_asked_to_quit }
-pub fn App.toggle_pause(edit self) { @is_paused = not @is_paused }
 pub fn App.toggle_fast(edit self) { @is_fast = not @is_fast }
+
+pub fn App.toggle_pause(edit self) {
+  @is_paused = not @is_paused
+  for edit notice in @notices {
+    if notice is some(:still_send(_)) { notice = none }
+  }
+}
 
 // Returns how long a minute on the island takes. The clock slows while there's a call to answer.
 pub fn App.minute_length(self) -> Duration {
@@ -167,7 +202,15 @@ pub fn App.tick(edit self) {
   proved require @shows_gauges() and not @is_paused
   claim @week.today.is_minute_after(old @week.today)
   claim @week.score() == (old @week).score() + @week.today.points_since(old @week.today)
-  claim self == App { ..old self, week: @week, screen: @screen, replayed: @replayed }
+  claim self == App {
+    ..old self,
+    week: @week,
+    screen: @screen,
+    replayed: @replayed,
+    is_paused: @is_paused,
+    notices: @notices,
+  }
+
   claim @screen == if @week.today.is_over() { :evening } else { old @screen }
 
   // It stops the clock just if the next minute would have a group hear a careless message.
@@ -175,11 +218,22 @@ pub fn App.tick(edit self) {
     care.has_careless_message(@week.today.descents[lane], @week.today.now)
   }
 
+  // It asks about each such message, and leaves the other notices alone.
+  claim every lane, descent in @week.today.descents {
+    if care.has_careless_message(descent, @week.today.now) {
+      @notices[lane] is some(:still_send(message)) and descent.trip.outbox == message
+    } else {
+      @notices[lane] == (old @notices)[lane]
+    }
+  }
+
   @week.advance()
   if @week.today.is_over() {
     @screen = :evening
     @replayed = @week.today.now
   }
+
+  for lane in 0..3 { @pause_if_careless(lane) }
 }
 
 // Winds the replay back or forward, stopping at the ends of the day.

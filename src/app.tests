@@ -14,6 +14,11 @@ fn App.watching(seed: Int) -> App {
 
 fn App.trip(self) -> Trip { @week.today.descents[@selected].trip }
 
+fn App.play_minute(edit self) {
+  if @is_paused { @toggle_pause() }
+  @tick()
+}
+
 // Chooses a group, and may send it a message.
 fn App.fumble(edit self, edit rng: Rng) {
   @select(rng.below(3))
@@ -32,8 +37,8 @@ test "a day plays out the same with any messages that are sent and taken back at
       if app.notices[app.selected] is none { app.take_back() }
     }
 
-    app.tick()
-    plain.tick()
+    app.play_minute()
+    plain.play_minute()
   }
 
   expect app.week == plain.week
@@ -68,7 +73,7 @@ test "u leaves each group where messages alone could have had it" (seed: Int) {
       }
     }
 
-    app.tick()
+    app.play_minute()
   }
 
   expect app.week.today.points() <= hindsight.best_possible(app.week.today)
@@ -102,7 +107,7 @@ test "u is too late for any heard message, unless it ended a wait just there" (s
       }
     }
 
-    app.tick()
+    app.play_minute()
   }
 }
 
@@ -140,8 +145,7 @@ test "the game pauses just for careless messages sent ahead, even if u brings on
       }
 
       expect app.is_paused == is_due
-      if app.is_paused { app.toggle_pause() }
-      app.tick()
+      app.play_minute()
     }
   }
 }

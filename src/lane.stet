@@ -77,6 +77,7 @@ fn wording(notice: Notice) -> Text {
     :taken_back(message) => "{message.word} taken back"
     :nothing_to_take_back => "Nothing to take back"
     :too_late => "Too late to take back"
+    :still_send(message) => "Still send {message.word}?"
   }
 }
 

@@ -345,7 +345,13 @@ test "a group that has left its last H for an exit has no high ground ahead, and
 }
 
 test "every notice fits on a title line, between the group's name and WARNING" {
-  notice = each(Notice.no_high_ground, :taken_back(:go_on), :nothing_to_take_back, :too_late)
+  notice = each(
+    Notice.no_high_ground,
+    :taken_back(:go_on),
+    :nothing_to_take_back,
+    :too_late,
+    :still_send(:go_on),
+  )
   script = Script { messages: [], lane: each(0..3), group: each(Group.all), bursts: cloudburst }
   title = row_of(draw(script.descent_at(at(8, 9)), 1, at(8, 9), true, notice: notice), 0)
   expect title.contains(script.group.guests) and title.contains("━ {wording(notice)} ")
