@@ -748,3 +748,19 @@ test "a careless message to a group that's in contact doesn't pause the game" {
   player.press_at(at(8, 8), each("c", "chu"))
   expect player.pause_by(at(8, 38)) is none and player.ending() == ("08:39", -200)
 }
+
+test "u takes back a message whose key was pressed twice" {
+  var player = Player.new(1)
+  player.press("llu")
+  expect player.title().contains("LEAVE taken back") and not player.lane().contains("sent")
+  for minute in at(8, 5)..=at(8, 17) {
+    player.play_until(minute, answers_calls: false)
+    expect player.lane().contains("ON THE RADIO") == (at(8, 6) <= minute < at(8, 17))
+  }
+}
+
+test "u brings back what a message replaced, even if its key was pressed twice" {
+  var player = Player.new(1)
+  player.press("hllu")
+  expect player.lane().contains("HOLD sent, not heard yet")
+}
