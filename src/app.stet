@@ -107,6 +107,14 @@ pub fn App.send(edit self, message: Message) {
   claim self == App { ..old self, week: @week, notices: @notices, latest: @latest }
   claim @week.score() == (old @week).score()
 
+  // u is for the last key that changed what's waiting, and for no other.
+  spec before = (old @week).today.descents[old @selected].trip
+  claim if @week.today.descents[@selected].trip == before {
+    @latest == old @latest
+  } else {
+    @latest[@selected] == Sent { message, before }
+  }
+
   descent = @week.today.descents[@selected]
   is_sent = descent.trip.may_be_sent(message, descent.canyon)
   @notices[@selected] = if is_sent { none } else { :no_high_ground }
