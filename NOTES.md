@@ -30,8 +30,8 @@
 
 ## Taking a message back
 - u takes back the latest message to the chosen group, at no cost. If that hasn't been heard, one that
-  it replaced is waiting again. A HOLD that was refused isn't a message. Once the trip has ended, u
-  does nothing.
+  it replaced is waiting again. A HOLD that was refused isn't a message. Nor is a repeat of the one
+  that's waiting, which only clears the notice. Once the trip has ended, u does nothing.
 - It goes back one step. A second u, even after one that was too late, or one before any message to
   that group today, says "Nothing to take back".
 - A group that goes back to waiting has the minutes that it would have had left. An answer that was

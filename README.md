@@ -24,6 +24,7 @@ to the next `H`. CONTINUE or LEAVE brings it down, even into a flood.
 You can take back your latest message to a group until it's heard, at no cost, and any that it
 replaced is waiting again. After that it's too late, with one exception: if a CONTINUE, or a HOLD at
 an `R`, ended a wait and the group is still there, it goes back to waiting, with no message on its way.
+Repeating the message that's waiting doesn't count as sending another.
 
 If a group reaches an `R` or an `H` during a WARNING, and the message that you sent ahead would be
 careless there, the game pauses and asks "Still send CONTINUE?" or the like. That's any CONTINUE, a
@@ -111,8 +112,9 @@ Each of these holds whenever the game gives an answer. That it never crashes or 
   Which key does what, and how often the clock ticks, are only tested.
 - Taking a message back touches no other group, moves nobody and costs nothing. It goes back one
   step, and does nothing once the trip has ended, or behind the guide or the question.
-- If you send a message and take it straight back, the week is exactly as it was. That u still takes
-  it back after other keys, or after the clock has ticked, is only tested.
+- If you send a message and take it straight back, the week is exactly as it was. A repeat of the
+  waiting message, or a refused HOLD, doesn't change which message u is for. That u still takes it
+  back after other keys, or after the clock has ticked, is only tested.
 - Once your messages to a group have been heard, none is waiting until you send another, whatever u
   does. A group that's out of contact, making for an exit or holding gets new orders only by hearing
   a message. Just when another goes back to waiting, and u's notices, are only tested.

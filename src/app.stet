@@ -1,6 +1,6 @@
 // The state of the interface, and what the player can do to it.
 import ./care
-import ./day { Lane }
+import ./day { Descent, Lane }
 import ./slope { Minute }
 import ./trip { Message, Trip }
 import ./warning { careless_message }
@@ -115,11 +115,12 @@ pub fn App.send(edit self, message: Message) {
     @latest[@selected] == Sent { message, before }
   }
 
-  descent = @week.today.descents[@selected]
-  is_sent = descent.trip.may_be_sent(message, descent.canyon)
-  @notices[@selected] = if is_sent { none } else { :no_high_ground }
-  if is_sent { @latest[@selected] = Sent { message, before: descent.trip } }
+  Descent { trip, canyon, .. } = @week.today.descents[@selected]
+  @notices[@selected] = if trip.may_be_sent(message, canyon) { none } else { :no_high_ground }
   @week.send(@selected, message)
+  if @week.today.descents[@selected].trip.outbox != trip.outbox {
+    @latest[@selected] = Sent { message, before: trip }
+  }
 }
 
 pub fn App.take_back(edit self) {
@@ -176,8 +177,8 @@ fn App.pause_if_careless(edit self, lane: Lane) {
   @notices[lane] = :still_send(message)
 }
 
-// A message that's taken back before the clock ticks leaves no trace in the week. This is only here
-// to be proved.
+// A message that's taken back before the clock ticks leaves no trace in the week, and nor does a
+// key that sends none. This is only here to be proved.
 pub fn is_undone(take app: App, message: Message) -> Bool {
   proved require app.shows_gauges()
   claim result
@@ -185,7 +186,8 @@ pub fn is_undone(take app: App, message: Message) -> Bool {
   week = app.week
   descent = week.today.descents[app.selected]
   app.send(message)
-  if descent.trip.may_be_sent(message, descent.canyon) { app.take_back() }
+  is_sent = descent.trip.may_be_sent(message, descent.canyon) and descent.trip.outbox != message
+  if is_sent { app.take_back() }
   app.week == week
 }
 

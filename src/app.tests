@@ -33,8 +33,9 @@ test "a day plays out the same with any messages that are sent and taken back at
     app.fumble(edit rng)
     plain.fumble(edit plain_rng)
     for message in Message.all {
-      app.send(message)
-      if app.notices[app.selected] is none { app.take_back() }
+      is_repeat = app.trip().outbox == message
+      for _ in 0..=app.week.today.now % 3 { app.send(message) }
+      if not is_repeat and app.notices[app.selected] is none { app.take_back() }
     }
 
     app.play_minute()

@@ -764,3 +764,13 @@ test "u brings back what a message replaced, even if its key was pressed twice" 
   player.press("hllu")
   expect player.lane().contains("HOLD sent, not heard yet")
 }
+
+test "repeating the message that's waiting clears the notice, and does nothing else" {
+  var player = Player.new(1)
+  player.press("hlu")
+  untouched = player.app.week
+  player.press("h")
+  expect not player.title().contains("taken back") and player.app.week == untouched
+  player.press("u")
+  expect player.title().contains("Nothing to take back") and player.app.week == untouched
+}
