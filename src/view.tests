@@ -774,3 +774,14 @@ test "repeating the message that's waiting clears the notice, and does nothing e
   player.press("u")
   expect player.title().contains("Nothing to take back") and player.app.week == untouched
 }
+
+test "a second Enter on Friday evening leaves the results on show, and p plays another week" {
+  var player = Player.new(42)
+  player.go_on(13)
+  player.press("\r\r")
+  expect player.screen().contains("You scored 110 of a possible 1349.")
+  expect player.screen().lines()[23].words().list().join(" ")
+    == "p play another week q quit --seed 42"
+  player.press(each("p", "P"))
+  expect player.screen().contains("Day 1 of 5    Score 0") and player.app.week == App.new(43).week
+}
