@@ -47,6 +47,12 @@ pub type App {
     @week == old @week and @screen == old @screen
   }
 
+  // A week keeps its seed, and its results stay on show.
+  claim every method {
+    @week.seed == old @week.seed
+      and (old @screen != :results or (@screen == :results and @week == old @week))
+  }
+
   // Once a group's messages have been heard, none is waiting until the player sends another.
   claim every method except [send] {
     every lane in 0..3 {
