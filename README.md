@@ -49,6 +49,7 @@ It needs a color terminal of at least 80 by 24.
 | u | Take back your latest message to it |
 | Space, f | Pause, or change speed |
 | ←, → | In the evening, replay the day with the real water shown |
+| p | On the results, play another week |
 | Enter, ?, q | Go on, read the guide, quit (which asks first during a week) |
 
 ## What's proved
@@ -120,6 +121,7 @@ Each of these holds whenever the game gives an answer. That it never crashes or 
   a message. Just when another goes back to waiting, and u's notices, are only tested.
 - Going on leads from each evening to the next morning, and from Friday's to the results. Choosing a
   group, pausing, changing speed, the guide, the question and the replay all leave the week as it was.
+- The results and the week's seed are kept until you ask for another week.
 
 ## What's checked as it runs
 Care is enough only because every day is checked before it's dealt: the game searches for a careful

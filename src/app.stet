@@ -42,13 +42,13 @@ pub type App {
   // The replay shows a minute that has been played.
   claim if @screen == :evening { setting_off < @replayed <= @week.today.now }
 
-  // Only these four touch the week, or go to another screen.
-  claim every method except [proceed, send, take_back, tick] {
+  // Only these five touch the week, or go to another screen.
+  claim every method except [proceed, play_again, send, take_back, tick] {
     @week == old @week and @screen == old @screen
   }
 
-  // A week keeps its seed, and its results stay on show.
-  claim every method {
+  // A week keeps its seed, and its results stay on show, until the player asks for another.
+  claim every method except [play_again] {
     @week.seed == old @week.seed
       and (old @screen != :results or (@screen == :results and @week == old @week))
   }
@@ -66,9 +66,8 @@ pub fn App.new(seed: Int) -> App { App { week: Week.new(seed) } }
 
 // Goes on from a screen that's only there to be read.
 pub fn App.proceed(edit self) {
-  // A week and its score are kept until its results have been shown.
-  claim if old @screen != :results { @week.score() == (old @week).score() }
-  claim if old @screen is not :evening | :results { @week == old @week }
+  claim @week.score() == (old @week).score()
+  claim if old @screen != :evening { @week == old @week }
 
   // It leads on by one screen and at most one day, but can't skip a day that's being watched.
   claim match old @screen {
@@ -76,16 +75,23 @@ pub fn App.proceed(edit self) {
     :morning | :watching => @screen == :watching
     :evening if (old @week).weekday == :friday => @screen == :results and @week == old @week
     :evening => @screen == :morning and @week.past == (old @week).past + [(old @week).today]
-    :results => @screen == :morning and @week.weekday == :monday and @week.score() == 0
+    :results => @screen == :results
   }
 
   match @screen {
     :title => (@screen, @is_reading_guide) = (:morning, true)
     :morning => (@screen, @notices, @latest) = (:watching, [none; 3], [none; 3])
-    :watching => {}
+    :watching | :results => {}
     :evening => @screen = if @week.start_next_day() { :morning } else { :results }
-    :results => self = App { week: Week.new(@week.seed +% 1), screen: :morning }
   }
+}
+
+pub fn App.play_again(edit self) {
+  // A week and its score are kept until its results have been shown.
+  proved require @screen == :results
+  claim @screen == :morning and @week.weekday == :monday and @week.score() == 0
+
+  self = App { week: Week.new(@week.seed +% 1), screen: :morning }
 }
 
 // Returns whether quitting would lose a week, which has begun and whose results haven't been shown.

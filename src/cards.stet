@@ -85,7 +85,7 @@ pub fn results(week: Week, beat: Int) -> Frame {
   best = days.sum(day => hindsight.best_possible(day))
   put_centered(edit frame, text_top + 7, "You scored {week.score()} of a possible {best}.", strong)
   put_centered(edit frame, text_top + 8, reputation(week.score(), best), Style { color: :yellow })
-  put_keys(edit frame, [("enter", "play another week"), ("q", "quit")])
+  put_keys(edit frame, [("p", "play another week"), ("q", "quit")])
   seed = "--seed {week.seed}"
   frame.put(page.width - 1 - seed.size, page.height - 1, seed, faint)
   frame

@@ -83,6 +83,7 @@ fn handle_keys(edit app: App) {
   if app.screen == :watching { return watch(edit app) }
   if app.screen == :evening { replay(edit app) }
   if ui.is_pressed(:enter) { app.proceed() }
+  if app.screen == :results and is_letter('p') { app.play_again() }
 }
 
 fn watch(edit app: App) {

@@ -106,7 +106,7 @@ test "a week runs from Monday morning to the results, and then another can begin
   expect player.screen().count("called out") == 15
   expect player.screen().contains("You scored {5 * (5 + 8 + 9)} of a possible")
   expect player.screen().contains("their money back")
-  player.press("\r")
+  player.press("p")
   expect player.screen().contains("Day 1 of 5    Score 0") and player.app.week.seed == 2
 }
 
@@ -201,14 +201,14 @@ test "while groups are in the canyons, q stops the clock and asks first" {
 
 const question = "Quit, and give up this week?"
 
-// Goes on by this many screens, by Enter or by playing the day out.
+// Goes on by this many screens, by Enter, by p or by playing the day out.
 fn Player.go_on(edit self, screens: Int) {
   for _ in 0..screens {
     if @app.screen == :watching {
       @press("1l2l3l")
       @finish_day()
     } else {
-      @press("\r")
+      @press(if @app.screen == :results { "p" } else { "\r" })
     }
   }
 }
@@ -263,6 +263,8 @@ test "no keys lose a week without asking, and playing on changes nothing" (press
     check_quitting(app, presses)
     if app.screen == :watching {
       while app.screen == :watching { app.tick() }
+    } else if app.screen == :results {
+      app.play_again()
     } else {
       app.proceed()
     }
@@ -271,7 +273,7 @@ test "no keys lose a week without asking, and playing on changes nothing" (press
 
 // Presses keys from one screen of the week, and judges what's at stake by what the player has seen.
 fn check_quitting(app: App, presses: [u8]) {
-  keys = ["q", "?", "\r", "n", "\x1b", "q", left, " ", "l", "2", "f", "y"]
+  keys = ["q", "?", "\r", "n", "\x1b", "q", left, " ", "l", "2", "f", "y", "p"]
   var player = Player { app, session: ui.Session.new((80, 24)) }
   var is_at_stake = true, asked_from: App? = none
   for press in presses {
@@ -784,4 +786,14 @@ test "a second Enter on Friday evening leaves the results on show, and p plays a
     == "p play another week q quit --seed 42"
   player.press(each("p", "P"))
   expect player.screen().contains("Day 1 of 5    Score 0") and player.app.week == App.new(43).week
+}
+
+test "p does nothing on another screen, or behind the guide" {
+  (screens, keys) = each((0, ""), (1, ""), (2, ""), (13, ""), (14, "?"))
+  var player = Player.new()
+  player.go_on(screens)
+  player.press(keys)
+  untouched = player.app
+  player.press("p")
+  expect player.app == untouched
 }

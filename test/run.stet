@@ -60,7 +60,7 @@ fn main() {
   }
 
   press_for(terminal, edit screen, "\r", "You scored -62 of a possible")
-  terminal.add("\r\rq".bytes)
+  terminal.add("\rp\rq".bytes)
   wait_for(terminal, edit screen, "Quit, and give up this week?")
   terminal.add("y".bytes)
 
