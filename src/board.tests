@@ -1,4 +1,4 @@
-import ./fixtures { at }
+import ./fixtures { at, calm_weather }
 
 // Seed 42's Monday, on which only the second group is called out.
 fn played_until(minute: Minute) -> App {
@@ -73,4 +73,30 @@ test "a HOLD that wasn't sent doesn't later hide that a LEAVE was heard" {
   while app.week.today.descents[0].trip.cell < 28 { app.tick() }
   shown = lane_on(watching(app), 0)
   expect shown.contains("No high ground ahead") and shown.contains("LEAVE heard")
+}
+
+type Delay = Int where 1 <= it <= 8
+
+test "the log draws every line in order, as soon as there's room" (failures: [Delay; 9]) {
+  // All nine gauges fail within a few minutes, around the time of the first call.
+  var weather = calm_weather()
+  for index, delay in failures {
+    weather.rivers[index / 3].catchments[index % 3].gauge_fails_at = at(8, delay)
+  }
+
+  var day = Day.new(weather, [:club, :students, :family]), seen = List<Text>()
+  day.send(0, :leave)
+  while day.now < at(8, 20) {
+    day.advance()
+    for entry in radio.log(day)[seen.size..].first_items(3) {
+      seen.push(" {clock_time(entry.minute)} {entry.text}")
+    }
+
+    var frame = page.blank()
+    draw_log(edit frame, day)
+    expect frame.text().lines().filter(line => not line.is_blank()).join("\n")
+      == seen.last_items(3).join("\n")
+  }
+
+  expect seen.size == radio.log(day).size
 }
