@@ -27,6 +27,7 @@
 13. If I pause, send a message and take it back, the day plays out just as if I'd sent nothing.
 14. Once my latest message has been heard, u never leaves a message waiting.
 15. No group hears a careless message that I sent ahead, unless the game has first paused for me.
+16. While the day lasts, the log skips no line.
 
 ## Taking a message back
 - u takes back the latest message to the chosen group, at no cost. If that hasn't been heard, one that
@@ -91,6 +92,8 @@
   considered, but going back to waiting is, if the last thing that it heard had ended its wait there.
 - A completed trip's verdict gives any minutes held, and the highest water in the group's cell, even
   if it passed below a hold. A lifted group's verdict gives the time.
+- The log brings in at most three lines a minute. The rest follow in order, ahead of newer ones, and
+  each keeps its own time. The evening doesn't wait for them.
 - The replay moves two minutes at a time, and keeps the evening's score on show.
 - If the base said nothing, one group would be stranded on Monday, up to two on Tuesday and
   Thursday, one or two on Wednesday, and one to three on Friday.

@@ -97,7 +97,7 @@ table tone_color(tone: Tone) -> tui.Color {
 }
 
 fn draw_log(edit frame: Frame, day: Day) {
-  for index, entry in radio.log(day).last_items(log_rows) {
+  for index, entry in radio.on_show(day, log_rows) {
     is_stale = day.now - entry.minute > 10
     frame.put(1, log_top + index, "{clock_time(entry.minute)} ", faint)
     frame.append(entry.text, Style { color: tone_color(entry.tone), dim: is_stale })

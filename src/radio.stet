@@ -108,3 +108,15 @@ pub fn log(day: Day) -> List<Entry> {
 
   entries
 }
+
+// Returns the entries that a log of this many rows is showing. A minute brings in no more than fit,
+// and the rest wait their turn.
+pub fn on_show(day: Day, rows: Size) -> List<Entry> {
+  entries = log(day)
+  var shown = 0
+  for minute in setting_off + 1..=day.now {
+    shown += entries[shown..].first_items(rows).count(entry => entry.minute <= minute)
+  }
+
+  copy entries[..shown].last_items(rows)
+}
