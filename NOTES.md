@@ -1,10 +1,7 @@
 # Notes
 
 ## Open questions about the spec
-- A group can arrive under WARNING with a careful message waiting, and u in that minute can bring back
-  a careless one that was sent ahead. The ticket leaves such a u as it was, but that would break
-  rule 15. So the game pauses then, and says "Still send CONTINUE?" or the like in place of "HOLD
-  taken back". Is that the notice you want?
+There are none.
 
 ## Rules that must always hold
 1. Every flood comes from rain that ran off upstream, and the water takes time to get there. Enough
@@ -40,6 +37,8 @@
 - A title line has one notice: "LEAVE taken back" or the like, "Nothing to take back", "Too late to
   take back" or "No high ground ahead". It stays until the next c, l, h or u for that group, or until
   its trip ends.
+- If u brings back a careless message in the minute that its group arrives, in place of a careful one
+  that was sent ahead, the game pauses and asks about it.
 - "Still send CONTINUE?" or the like replaces that notice, which doesn't return. Resuming clears no
   other notice, and c, l, h and u don't resume.
 
