@@ -1,8 +1,10 @@
+import ./fixtures { finish_day }
+
 test "the results show how each trip ended, and add up all five days" {
   var week = Week.new(42), rows = List<Text>(), score = 0, best = 0
   for weekday in Weekday.all {
     week.send(Int(weekday) % 3, :leave)
-    while not week.today.is_over() { week.advance() }
+    finish_day(edit week)
     words = week.today.descents.map(descent => match descent.trip.points() {
       100 => "completed"
       -200 => "STRANDED"

@@ -1,4 +1,4 @@
-import ./fixtures { Burst, day_with, dealt, seven_falls_with }
+import ./fixtures { Burst, day_with, dealt, finish, seven_falls_with }
 import ./lane
 import ./pictures { shows_warning_above }
 import ./trip { Message }
@@ -154,6 +154,6 @@ test "a player who says nothing strands as many groups as the dealer meant" {
   floods = each(0..3)
   var rng = random.new(each(0..5))
   var day = deal(edit rng, showers, floods)
-  while not day.is_over() { day.advance() }
+  finish(edit day)
   expect day.descents.count(descent => descent.trip.stage == :stranded) == floods
 }

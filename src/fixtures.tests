@@ -1,4 +1,4 @@
-// Weather for the tests, most of it made up.
+// What the tests share: made-up weather, and ways to play a day.
 import ./day { Day, Descent, Group, Lane }
 import ./island { Canyon, Stream, canyons }
 import ./river { Catchment, River }
@@ -6,6 +6,20 @@ import ./slope { Minute, Rain, Sample, Wetness }
 import ./trip { Message }
 import ./weather { Weather, day_length }
 import ./week { Week, Weekday }
+
+pub fn at(hour: Int, minute: Int) -> Minute { (hour - 7) * 60 + minute }
+
+pub fn run_until(edit day: Day, minute: Minute) {
+  while day.now < minute { day.advance() }
+}
+
+pub fn finish(edit day: Day) {
+  while not day.is_over() { day.advance() }
+}
+
+pub fn finish_day(edit week: Week) {
+  while not week.today.is_over() { week.advance() }
+}
 
 // Steady rain on one of a canyon's three slopes, from a minute until just before another.
 pub data Burst { slope: Int, from: Minute, until: Minute, rain: Rain, wetness: Wetness = 100 }
@@ -55,9 +69,9 @@ pub fn seven_falls_with(bursts: [Burst]) -> Day {
 pub fn leaving_seven_falls(now: Minute) -> Day {
   var day = seven_falls_with([])
   day.send(2, :go_on)
-  while day.now < at(9, 4) { day.advance() }
+  run_until(edit day, at(9, 4))
   day.send(2, :leave)
-  while day.now < now { day.advance() }
+  run_until(edit day, now)
   day
 }
 
@@ -65,13 +79,12 @@ pub fn leaving_seven_falls(now: Minute) -> Day {
 pub fn dealt(seed: Int, weekday: Weekday) -> Day {
   var week = Week.new(seed)
   while week.weekday != weekday {
-    if not week.start_next_day() { week.advance() }
+    finish_day(edit week)
+    _ = week.start_next_day()
   }
 
   week.today
 }
-
-pub fn at(hour: Int, minute: Int) -> Minute { (hour - 7) * 60 + minute }
 
 // What one group is sent, each message at the time on the clock. If `answers_calls` is true, each
 // call gets CONTINUE at once, unless a message is due before its wait runs out.

@@ -1,7 +1,8 @@
 import random { Rng }
 import ./day { Group }
 import ./fixtures {
-  Burst, Script, at, calm_weather, cloudburst, day_with, early_flood, morning_flood, river_with,
+  Burst, Script, at, calm_weather, cloudburst, day_with, early_flood, finish, morning_flood,
+  river_with, run_until,
 }
 import ./island { Cell, canyon_length, canyons }
 import ./radio
@@ -10,7 +11,7 @@ import ./week
 fn played(bursts: [Burst], to_maya: Message?) -> Day {
   var day = day_with(bursts)
   if to_maya is some(message) { day.send(0, message) }
-  while not day.is_over() { day.advance() }
+  finish(edit day)
   day
 }
 
@@ -45,7 +46,7 @@ test "calling a group out isn't praised if waiting would have let the flood go b
 test "a call is judged from the first LEAVE since the last CONTINUE" {
   // A wait at the first contact point lets this flood go by, and any message ends that wait.
   var day = day_with([Burst { slope: 1, from: at(8, 10), until: at(8, 16), rain: 60 }])
-  while day.now < at(8, 8) { day.advance() }
+  run_until(edit day, at(8, 8))
   (second, expected) = each(
     (Message.leave, "Safe, but with the right waits, they could have finished."),
     (Message.go_on, "Safe, but with a hold, they could have finished."),
@@ -55,7 +56,7 @@ test "a call is judged from the first LEAVE since the last CONTINUE" {
     day.advance()
   }
 
-  while not day.is_over() { day.advance() }
+  finish(edit day)
   expect verdict(day.descents[0]) == expected
 }
 

@@ -1,14 +1,10 @@
 import ./day { Day, Group }
 import ./fixtures {
-  Burst, Script, at, calm_weather, cloudburst, day_with, dealt, leaving_seven_falls, morning_flood,
-  slowest_trip,
+  Burst, Script, at, calm_weather, cloudburst, day_with, dealt, finish, leaving_seven_falls,
+  morning_flood, run_until, slowest_trip,
 }
 import ./pictures { cells, shows_warning_above }
 import ./week { Weekday }
-
-fn Day.run_until(edit self, minute: Minute) {
-  while @now < minute { @advance() }
-}
 
 fn fern_gorge(day: Day) -> Text { draw(day.descents[0], 1, day.now, true).text() }
 
@@ -19,7 +15,7 @@ test "a lane shows the readings, the rain on its way, the marked points and the 
     Burst { slope: 2, from: 60, until: 70, rain: 35 },
     Burst { slope: 0, from: 75, until: 90, rain: 70 },
   ])
-  day.run_until(85)
+  run_until(edit day, 85)
   expect fern_gorge(day).lines()[1..] == [
     " Mossback    70 100%  · · · · · · ▲███████████───────────────────╮",
     " Cloud Pass   0  50%  ·  ▲──────────────────────────╮            │",
@@ -137,27 +133,27 @@ test "a lane follows a message from the base to the exit" {
   day.send(0, :leave)
   expect fern_gorge(day).contains("LEAVE sent, not heard yet")
   expect fern_gorge(day).contains("next radio in 8 min")
-  day.run_until(68)
+  run_until(edit day, 68)
   expect fern_gorge(day).contains("ON THE RADIO")
-  day.run_until(72)
+  run_until(edit day, 72)
   expect fern_gorge(day).contains("LEAVE heard") and fern_gorge(day).contains("exit, 8 min away")
-  day.run_until(80)
+  run_until(edit day, 80)
   expect fern_gorge(day).contains("Climbed out safely. +5")
 }
 
 test "a lane says when a message can't arrive, and when a group is stranded" {
   var calm = day_with([]), flooded = day_with(morning_flood)
-  calm.run_until(200)
+  run_until(edit calm, 200)
   calm.send(0, :leave)
   expect fern_gorge(calm).contains("LEAVE can't reach them")
   expect fern_gorge(calm).contains("36 min to the finish")
-  flooded.run_until(140)
+  run_until(edit flooded, 140)
   expect fern_gorge(flooded).contains("STRANDED on a ledge. -200")
 }
 
 test "the water in the canyon is drawn only when it's asked for" {
   var day = day_with(morning_flood)
-  day.run_until(131)
+  run_until(edit day, 131)
   expect not fern_gorge(day).contains("≈")
   expect row_of(draw(day.descents[0], 1, day.now, true, shows_water: true), 4)
     .contains(" ≈≈H≈≈E≈≈═╧═R═@E═")
@@ -166,7 +162,7 @@ test "the water in the canyon is drawn only when it's asked for" {
 test "a lane gives away nothing about rain that's yet to fall" (seed: Int, minutes: u8) {
   set_time_limit(120s)
   var day = copy week.Week.new(seed).today
-  day.run_until(day.now + minutes / 2)
+  run_until(edit day, day.now + minutes / 2)
   for descent in day.descents {
     var changed = copy descent
     for edit catchment in changed.river.catchments {
@@ -190,12 +186,12 @@ fn seven_falls(day: Day) -> Text { draw(day.descents[2], 3, day.now, true).text(
 test "the countdown to an exit runs on through a contact point, and is right" {
   var day = leaving_seven_falls(at(9, 8))
   expect seven_falls(day).contains("Making for the exit, 24 min away")
-  day.run_until(at(9, 24))
+  run_until(edit day, at(9, 24))
   expect seven_falls(day).contains("Making for the exit, 8 min away")
   expect not day.descents[2].needs_answer()
-  day.run_until(at(9, 31))
+  run_until(edit day, at(9, 31))
   expect seven_falls(day).contains("Making for the exit, 1 min away")
-  day.run_until(at(9, 32))
+  run_until(edit day, at(9, 32))
   expect seven_falls(day).contains("Climbed out safely. +23")
 }
 
@@ -219,7 +215,7 @@ test "wherever and whenever a group is called out, it climbs out in the minutes 
   var day = Day.new(calm_weather(), [group, group, group])
   point = each(day.descents[lane].canyon.contact_points)
   while day.descents[lane].trip.cell < point { day.advance() }
-  day.run_until(day.now + each(0, group.pace, group.pace + 7))
+  run_until(edit day, day.now + each(0, group.pace, group.pace + 7))
   day.send(lane, :leave)
   day.advance()
 

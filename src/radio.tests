@@ -1,12 +1,13 @@
 import ./day { clock_time }
 import ./fixtures {
-  Burst, Script, at, calm_weather, day_with, dealt, early_flood, leaving_seven_falls, morning_flood,
+  Burst, Script, at, calm_weather, day_with, dealt, early_flood, finish, leaving_seven_falls,
+  morning_flood, run_until,
 }
 import ./slope { Sample }
 import ./week { Weekday }
 
 fn about_maya(take day: Day) -> List<Text> {
-  while not day.is_over() { day.advance() }
+  finish(edit day)
   log(day).filter(entry => entry.text.contains("Maya")).map(entry => "{entry.minute} {entry.text}")
 }
 
@@ -32,7 +33,7 @@ test "the log follows a group that hears nothing, under a clear sky, until the f
 
 test "a message that's heard in the last minute is still acknowledged" {
   var day = day_with([])
-  while day.now < 79 { day.advance() }
+  run_until(edit day, at(8, 19))
   day.send(0, each(:go_on, :leave))
   expect about_maya(day)[1].starts_with("80 Maya: Copy")
 }
@@ -98,11 +99,8 @@ test "the log gives away nothing that's yet to happen" (seed: Int, weekday: Week
 
   [first, second, third] = day.descents
   var changed = Day.new(weather, [first.group, second.group, third.group])
-  while day.now < now {
-    day.advance()
-    changed.advance()
-  }
-
+  run_until(edit day, now)
+  run_until(edit changed, now)
   expect log(changed) == log(day)
 }
 

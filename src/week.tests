@@ -1,6 +1,4 @@
-fn Week.finish_day(edit self) {
-  while not @today.is_over() { @advance() }
-}
+import ./fixtures { finish_day }
 
 test "a day can't be skipped" {
   var week = Week.new(1)
@@ -12,7 +10,7 @@ test "a week has five days, and its score counts each trip once" (seed: Int) {
   var week = Week.new(seed), expected = 0
   for weekday in Weekday.all {
     expect week.weekday == weekday and week.score() == expected
-    week.finish_day()
+    finish_day(edit week)
     stranded = week.today.descents.count(descent => descent.trip.stage == :stranded)
     expect floods(weekday).0 <= stranded <= floods(weekday).1
     expected += 100 * (3 - stranded) - 200 * stranded
@@ -25,8 +23,8 @@ test "a week has five days, and its score counts each trip once" (seed: Int) {
 test "a seed gives the same week however it's played" {
   var bold = Week.new(7), timid = Week.new(7)
   for lane in 0..3 { timid.send(lane, :leave) }
-  bold.finish_day()
-  timid.finish_day()
+  finish_day(edit bold)
+  finish_day(edit timid)
   expect bold.start_next_day() and timid.start_next_day()
   expect bold.today == timid.today
 }
