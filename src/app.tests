@@ -1,16 +1,9 @@
 import random { Rng }
 import ./day { Descent }
+import ./fixtures { at, started_game }
 import ./hindsight
 import ./island
 import ./warning { shows_warning }
-
-fn App.watching(seed: Int) -> App {
-  var app = App.new(seed)
-  app.proceed()
-  app.toggle_guide()
-  app.proceed()
-  app
-}
 
 fn App.trip(self) -> Trip { @week.today.descents[@selected].trip }
 
@@ -27,7 +20,7 @@ fn App.fumble(edit self, edit rng: Rng) {
 
 test "a day plays out the same with any messages that are sent and taken back at once" (seed: Int) {
   set_time_limit(120s)
-  var app = App.watching(seed), rng = random.new(seed)
+  var app = started_game(seed), rng = random.new(seed)
   var plain = copy app, plain_rng = copy rng
   while app.screen == :watching {
     app.fumble(edit rng)
@@ -60,7 +53,7 @@ fn App.trip_if_untold(self) -> Trip {
 
 test "u leaves each group where messages alone could have had it" (seed: Int) {
   set_time_limit(120s)
-  var app = App.watching(seed), rng = random.new(seed)
+  var app = started_game(seed), rng = random.new(seed)
   while app.screen == :watching {
     app.fumble(edit rng)
     if rng.below(3) == 0 {
@@ -82,7 +75,7 @@ test "u leaves each group where messages alone could have had it" (seed: Int) {
 
 test "u is too late for any heard message, unless it ended a wait just there" (seed: Int) {
   set_time_limit(120s)
-  var app = App.watching(seed), rng = random.new(seed)
+  var app = started_game(seed), rng = random.new(seed)
 
   // How each trip stood as its latest message was heard.
   var hearings: [Trip?; 3] = [none; 3]
@@ -127,7 +120,7 @@ test "the game pauses just for careless messages sent ahead, even if u brings on
   seed: Int,
 ) {
   set_time_limit(120s)
-  morning = App.watching(seed)
+  morning = started_game(seed)
   var rng = random.new(seed)
   for _ in 0..8 {
     var app = copy morning

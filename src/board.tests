@@ -1,11 +1,8 @@
-import ./fixtures { at, calm_weather }
+import ./fixtures { at, calm_weather, started_game }
 
 // Seed 42's Monday, on which only the second group is called out.
 fn played_until(minute: Minute) -> App {
-  var app = App.new(42)
-  app.proceed()
-  app.toggle_guide()
-  app.proceed()
+  var app = started_game(42)
   app.select(1)
   app.send(:leave)
   while app.screen == :watching and app.week.today.now < minute { app.tick() }

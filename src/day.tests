@@ -104,7 +104,7 @@ test "past the last H, HOLD isn't sent, and a waiting message is left alone" {
   expect day.now == at(9, 27) and day.descents[0].trip.points() == 29
 }
 
-test "HOLD takes a LEAVE back, and another LEAVE brings the group down" {
+test "HOLD overrules a LEAVE, and another LEAVE brings the group down" {
   script = Script {
     group: :students,
     lane: 2,

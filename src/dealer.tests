@@ -1,4 +1,4 @@
-import ./fixtures { Burst, day_with, dealt, finish, seven_falls_with }
+import ./fixtures { Burst, day_with, dealt, finish, seven_falls_lane }
 import ./lane
 import ./pictures { shows_warning_above }
 import ./trip { Message }
@@ -18,12 +18,12 @@ test "a warning that comes too late for the exit is unfair" {
   expect not is_fair(day_with([Burst { slope: 2, from: 50, until: 130, rain: 60 }]))
 }
 
-test "a day is unfair if a LEAVE that's taken back with no warning on show strands the group" {
+test "a day is unfair if a LEAVE that's overruled with no warning on show strands the group" {
   // The shower has Maya called out at cell 16, and has gone by when she crosses cell 21.
   shower = Burst { slope: 0, from: 124, until: 130, rain: 20 }
   flood = Burst { slope: 0, from: 164, until: 190, rain: 60 }
-  expect not is_fair(seven_falls_with([shower, flood]))
-  expect is_fair(seven_falls_with([Burst { ..shower, until: 164 }, flood]))
+  expect not is_fair(day_with([shower, flood], seven_falls_lane))
+  expect is_fair(day_with([Burst { ..shower, until: 164 }, flood], seven_falls_lane))
 }
 
 test "a day is unfair if only a group that has held for long enough can meet a sudden flood" {
@@ -136,7 +136,7 @@ test "a day is fair just if heeding the colors is safe, with any changes of mind
   start = rng.between(100, 130)
   shower = Burst { slope: rng.below(3), from: start, until: start + rng.between(1, 30), rain: 20 }
   flood = Burst { slope: rng.below(3), from: rng.between(150, 190), until: 220, rain: 60 }
-  day = seven_falls_with([shower, flood])
+  day = day_with([shower, flood], seven_falls_lane)
   expect is_fair(day) == not can_strand(day.descents[2], day.now)
 }
 

@@ -1,4 +1,5 @@
 // What the tests share: made-up weather, and ways to play a day.
+import ./app { App }
 import ./day { Day, Descent, Group, Lane }
 import ./island { Canyon, Stream, canyons }
 import ./river { Catchment, River }
@@ -46,31 +47,27 @@ pub fn calm_weather() -> Weather {
   }
 }
 
-// A day with Maya in Fern Gorge, Ines in Black Slot and Teva in Seven Falls. It rains only above
-// Fern Gorge.
-pub fn day_with(bursts: [Burst]) -> Day {
-  var weather = calm_weather()
-  weather.rivers[0] = river_with(canyons[0], bursts)
-  Day.new(weather, [:students, :club, :family])
+// Returns a day on which it rains above just one canyon, which has this group. Unless that moves
+// her, Maya is in Fern Gorge, with Ines in Black Slot and Teva in Seven Falls.
+pub fn day_with(bursts: [Burst], lane: Lane = 0, group: Group = :students) -> Day {
+  var weather = calm_weather(), groups: [Group; 3] = [:students, :club, :family]
+  weather.rivers[lane] = river_with(canyons[lane], bursts)
+  groups.swap(lane, groups.find(group) else panic("every group goes out"))
+  Day.new(weather, groups)
 }
 
 // This catches Maya's group in Fern Gorge at 09:19, unless it takes the first exit or the second.
 pub const morning_flood = [Burst { slope: 2, from: 104, until: 130, rain: 60 }]
 
-// A day with Maya in Seven Falls, which is the only canyon that it rains above. No exit lies
-// between its contact points at 16 and 21.
-pub fn seven_falls_with(bursts: [Burst]) -> Day {
-  var weather = calm_weather()
-  weather.rivers[2] = river_with(canyons[2], bursts)
-  Day.new(weather, [:family, :club, :students])
-}
+// No exit lies between this canyon's contact points at 16 and 21.
+pub const seven_falls_lane: Lane = 2
 
 // Returns a dry day at a minute from 09:04 on, which is when Maya is sent LEAVE at cell 16.
 pub fn leaving_seven_falls(now: Minute) -> Day {
-  var day = seven_falls_with([])
-  day.send(2, :go_on)
+  var day = day_with([], seven_falls_lane)
+  day.send(seven_falls_lane, :go_on)
   run_until(edit day, at(9, 4))
-  day.send(2, :leave)
+  day.send(seven_falls_lane, :leave)
   run_until(edit day, now)
   day
 }
@@ -86,6 +83,15 @@ pub fn dealt(seed: Int, weekday: Weekday) -> Day {
   week.today
 }
 
+// Returns a game as Monday's groups set off.
+pub fn started_game(seed: Int) -> App {
+  var app = App.new(seed)
+  app.proceed()
+  app.toggle_guide()
+  app.proceed()
+  app
+}
+
 // What one group is sent, each message at the time on the clock. If `answers_calls` is true, each
 // call gets CONTINUE at once, unless a message is due before its wait runs out.
 pub data Script {
@@ -98,11 +104,7 @@ pub data Script {
 
 // Returns the day at a minute, or when it's over if that's sooner.
 pub fn Script.day_at(self, minute: Minute) -> Day {
-  var weather = calm_weather()
-  weather.rivers[@lane] = river_with(canyons[@lane], @bursts)
-  var groups = [Group.all[(Int(@group) + 1) % 3]; 3]
-  groups[@lane] = @group
-  var day = Day.new(weather, groups)
+  var day = day_with(@bursts, @lane, @group)
   while day.now < minute and not day.is_over() {
     if @message_at(day.now, day.descents[@lane]) is some(message) { day.send(@lane, message) }
     day.advance()

@@ -8,15 +8,12 @@ import ./island { Cell, canyon_length, canyons }
 import ./radio
 import ./week
 
-fn played(bursts: [Burst], to_maya: Message?) -> Day {
+// Returns the verdict on Maya's group, if it's sent this at 08:00 and nothing more.
+fn on_maya(bursts: [Burst], to_maya: Message?) -> Text? {
   var day = day_with(bursts)
   if to_maya is some(message) { day.send(0, message) }
   finish(edit day)
-  day
-}
-
-fn on_maya(bursts: [Burst], to_maya: Message?) -> Text? {
-  verdict(played(bursts, to_maya).descents[0])
+  verdict(day.descents[0])
 }
 
 // This starts as the morning flood does, but outlasts any hold.
@@ -111,7 +108,9 @@ test "a verdict gives the minutes that a full trip held, or when a group was lif
 
 test "the best score takes the furthest exit that hurrying can reach" {
   expect best_possible(day_with([])) == 300
-  expect best_possible(played(lasting_flood, none)) == 21 + 200
+  var day = day_with(lasting_flood)
+  finish(edit day)
+  expect best_possible(day) == 21 + 200
 }
 
 test "no messages beat the best score" (seed: Int) {

@@ -6,28 +6,31 @@ import ./fixtures {
 import ./slope { Sample }
 import ./week { Weekday }
 
-fn about_maya(take day: Day) -> List<Text> {
+// Plays the rest of the day, and returns the log's lines that name a guide.
+fn lines_about(guide: Str, take day: Day) -> List<Text> {
   finish(edit day)
-  log(day).filter(entry => entry.text.contains("Maya")).map(entry => "{entry.minute} {entry.text}")
+  log(day)
+    .filter(entry => entry.text.contains(guide))
+    .map(entry => "{clock_time(entry.minute)} {entry.text}")
 }
 
 test "the log follows a group that's called out" {
   var day = day_with([])
   day.send(0, :leave)
-  expect about_maya(day) == [
-    "68 Maya: It's hot, and they want to swim. The water's clear.",
-    "69 Maya: Copy, we'll take the next exit.",
-    "80 Maya's group has climbed out of Fern Gorge.",
+  expect lines_about("Maya", day) == [
+    "08:08 Maya: It's hot, and they want to swim. The water's clear.",
+    "08:09 Maya: Copy, we'll take the next exit.",
+    "08:20 Maya's group has climbed out of Fern Gorge.",
   ]
 }
 
 test "the log follows a group that hears nothing, under a clear sky, until the flood" {
-  expect about_maya(day_with(morning_flood)) == [
-    "68 Maya: It's hot, and they want to swim. The water's clear.",
-    "80 Maya: We can't wait any longer. Going on.",
-    "112 Maya: Blue sky above us. The water's clear.",
-    "124 Maya: We can't wait any longer. Going on.",
-    "139 Flood in Fern Gorge! Maya's group is stuck on a ledge.",
+  expect lines_about("Maya", day_with(morning_flood)) == [
+    "08:08 Maya: It's hot, and they want to swim. The water's clear.",
+    "08:20 Maya: We can't wait any longer. Going on.",
+    "08:52 Maya: Blue sky above us. The water's clear.",
+    "09:04 Maya: We can't wait any longer. Going on.",
+    "09:19 Flood in Fern Gorge! Maya's group is stuck on a ledge.",
   ]
 }
 
@@ -35,20 +38,20 @@ test "a message that's heard in the last minute is still acknowledged" {
   var day = day_with([])
   run_until(edit day, at(8, 19))
   day.send(0, each(:go_on, :leave))
-  expect about_maya(day)[1].starts_with("80 Maya: Copy")
+  expect lines_about("Maya", day)[1].starts_with("08:20 Maya: Copy")
 }
 
 test "a guide who calls describes the water that's passing in that very minute" {
   (rain, words) = each((4, "clear."), (5, "up a little."), (19, "up a little."), (20, "and loud."))
 
-  // Maya calls at minute 68, from 22 minutes below The Piton.
-  day = day_with([Burst { slope: 2, from: 46, until: 47, rain }])
-  expect about_maya(day)[0].ends_with(words)
+  // Maya calls at 08:08, from 22 minutes below The Piton.
+  day = day_with([Burst { slope: 2, from: at(7, 46), until: at(7, 47), rain }])
+  expect lines_about("Maya", day)[0].ends_with(words)
 }
 
 test "a gauge's failure is logged when it happens" {
   var weather = calm_weather()
-  weather.rivers[0].catchments[0].gauge_fails_at = 61
+  weather.rivers[0].catchments[0].gauge_fails_at = at(8, 1)
   var day = Day.new(weather, [:students, :club, :family])
   expect log(day).is_empty()
   day.advance()
@@ -57,31 +60,31 @@ test "a gauge's failure is logged when it happens" {
 }
 
 test "a group that's making for an exit makes no call on the way" {
-  expect about_maya(leaving_seven_falls(at(9, 4))).last_items(2) == [
-    "{at(9, 5)} Maya: Copy, we'll take the next exit.",
-    "{at(9, 32)} Maya's group has climbed out of Seven Falls.",
+  expect lines_about("Maya", leaving_seven_falls(at(9, 4))).last_items(2) == [
+    "09:05 Maya: Copy, we'll take the next exit.",
+    "09:32 Maya's group has climbed out of Seven Falls.",
   ]
 }
 
-test "CONTINUE takes a LEAVE back while the group crosses a later contact point" {
-  (sent, heard) = each((at(9, 15), at(9, 25)), (at(9, 27), at(9, 28)))
+test "CONTINUE overrules a LEAVE while the group crosses a later contact point" {
+  (sent, heard) = each((at(9, 15), "09:25"), (at(9, 27), "09:28"))
   var day = leaving_seven_falls(sent)
   day.send(2, :go_on)
-  expect about_maya(day).last_items(5) == [
-    "{at(9, 5)} Maya: Copy, we'll take the next exit.",
+  expect lines_about("Maya", day).last_items(5) == [
+    "09:05 Maya: Copy, we'll take the next exit.",
     "{heard} Maya: Copy, pressing on.",
-    "{at(9, 52)} Maya: Blue sky above us. The water's clear.",
-    "{at(10, 4)} Maya: We can't wait any longer. Going on.",
-    "{at(10, 32)} Maya's group is out of Seven Falls, grinning.",
+    "09:52 Maya: Blue sky above us. The water's clear.",
+    "10:04 Maya: We can't wait any longer. Going on.",
+    "10:32 Maya's group is out of Seven Falls, grinning.",
   ]
 }
 
 test "once the group has crossed that contact point, CONTINUE isn't heard" {
   var day = leaving_seven_falls(at(9, 28))
   day.send(2, :go_on)
-  expect about_maya(day).last_items(2) == [
-    "{at(9, 5)} Maya: Copy, we'll take the next exit.",
-    "{at(9, 32)} Maya's group has climbed out of Seven Falls.",
+  expect lines_about("Maya", day).last_items(2) == [
+    "09:05 Maya: Copy, we'll take the next exit.",
+    "09:32 Maya's group has climbed out of Seven Falls.",
   ]
 }
 
@@ -104,15 +107,9 @@ test "the log gives away nothing that's yet to happen" (seed: Int, weekday: Week
   expect log(changed) == log(day)
 }
 
-fn about_ines(day: Day) -> List<Text> {
-  log(day)
-    .filter(entry => entry.text.contains("Ines"))
-    .map(entry => "{clock_time(entry.minute)} {entry.text}")
-}
-
 test "the log follows a group that holds, and its guide reports a flood once" {
   script = Script { messages: [(at(8, 6), :hold), (at(8, 20), :leave)], bursts: [early_flood] }
-  expect about_ines(script.played())[1..] == [
+  expect lines_about("Ines", script.played())[1..] == [
     "08:07 Ines: Copy, holding on high ground.",
     "08:07 Ines: A flood's going by below us. We're all safe up here.",
     "08:21 Ines: Copy, we'll take the next exit.",
@@ -121,7 +118,7 @@ test "the log follows a group that holds, and its guide reports a flood once" {
 }
 
 test "the log follows a group to high ground, where it makes no call, until it's lifted out" {
-  expect about_ines(Script { messages: [(at(8, 33), :hold)] }.played()).last_items(3) == [
+  expect lines_about("Ines", Script { messages: [(at(8, 33), :hold)] }.played()).last_items(3) == [
     "08:34 Ines: Copy, making for high ground.",
     "08:57 Ines: We're on high ground, and holding.",
     "10:27 Ines's group has held too long, and is lifted out of Fern Gorge.",

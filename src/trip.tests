@@ -46,7 +46,7 @@ test "after the last contact point, no message arrives" {
   expect trip.stage == :completed and trip.outbox == :leave
 }
 
-test "a message can be taken back only until the group is out of contact" {
+test "CONTINUE overrules a LEAVE only until the group is out of contact" {
   expect play([(0, :leave), (each(1, 11), :go_on)]).0.stage == :completed
   expect play([(0, :leave), (12, :go_on)]).0.stage == :climbed_out
 }
