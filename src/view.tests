@@ -1,41 +1,9 @@
 import random
-import ./day { clock_time }
 import ./fixtures { at }
 import ./island
 import ./pictures { shows_warning_above }
-import ./slope { Minute }
+import ./play/player { Player, down, left, right, up }
 import ./week
-
-const up = "\x1b[A"
-const left = "\x1b[D"
-const right = "\x1b[C"
-const down = "\x1b[B"
-
-// A player at the game, with no terminal.
-type Player { app: App, session: ui.Session }
-
-// Starts as Monday's groups set off.
-fn Player.new(seed: Int = 1) -> Player {
-  var player = Player { app: App.new(seed), session: ui.Session.new((80, 24)) }
-  player.press("\r\r\r")
-  player
-}
-
-fn Player.screen(edit self) -> Text {
-  @session.render((edit provider) => with ui.View = edit provider { show(edit @app) }).text()
-}
-
-fn Player.press(edit self, keys: Str) {
-  @session.send_keys(keys, uses_alt: false)
-  _ = @screen()
-}
-
-fn Player.wait(edit self, time: Duration) {
-  for _ in 0..time.ms() / 100 {
-    @session.advance(100ms)
-    _ = @screen()
-  }
-}
 
 test "a number or an arrow chooses the group that a message is for" {
   var player = Player.new()
@@ -60,7 +28,7 @@ test "the clock runs, goes faster and pauses" {
 test "the clock slows while a group waits for an answer" {
   var player = Player.new()
   player.press("f")
-  while not player.screen().contains("ON THE RADIO") { player.wait(100ms) }
+  player.wait_for("ON THE RADIO")
   expect player.app.minute_length() == 900ms and player.screen().contains("The water's")
   player.press("c")
   expect player.app.minute_length() == 100ms
@@ -80,13 +48,6 @@ test "a screen of any size can be drawn, and quit" (columns: u8, rows: u8) {
   player.session.resize((Int(columns), Int(rows)))
   player.press("qy")
   expect player.session.has_quit()
-}
-
-fn Player.finish_day(edit self) {
-  while @app.screen == :watching {
-    @session.advance(1s)
-    _ = @screen()
-  }
 }
 
 test "a week runs from Monday morning to the results, and then another can begin" {
@@ -111,8 +72,7 @@ test "a week runs from Monday morning to the results, and then another can begin
 }
 
 // Returns the keys with which to answer each call that's on the screen, by its colors alone.
-fn Player.careful_answers(edit self) -> Text {
-  frame = @session.render((edit provider) => with ui.View = edit provider { show(edit @app) })
+fn careful_answers(frame: Frame) -> Text {
   lines = frame.text().lines()
   var keys = ""
   for row, line in lines {
@@ -126,9 +86,11 @@ fn Player.careful_answers(edit self) -> Text {
 
 test "a week that's played by the colors on the screen strands nobody, and has full trips" {
   set_time_limit(120s)
-  var player = Player { app: App.new(each(1, 42)), session: ui.Session.new((80, 24)) }
+  var player = Player.of(App.new(each(1, 42)))
   while player.app.screen != :results {
-    player.press(if player.app.screen == :watching { player.careful_answers() } else { "\r" })
+    player.press(
+      if player.app.screen == :watching { careful_answers(player.frame()) } else { "\r" }
+    )
     player.session.advance(1s)
   }
 
@@ -150,7 +112,7 @@ test "the evening's replay winds through the day, and changes nothing" {
 }
 
 test "the title leads to the guide, and then to Monday's forecast" {
-  var player = Player { app: App.new(1), session: ui.Session.new((80, 24)) }
+  var player = Player.of(App.new(1))
   title = player.screen()
   player.wait(200ms)
   expect title.contains("R A I N") and player.screen() != title
@@ -180,11 +142,7 @@ test "no keys break the game" (choices: Choices) {
   for choice in choices {
     events = player.session.active_events()
     player.session.send_event(events[choice % events.size])
-    for _ in 0..choice / 16 {
-      player.session.advance(1s)
-      _ = player.screen()
-    }
-
+    player.wait_minutes(choice / 16)
     expect (player.app.screen is :evening | :results) == player.app.week.today.is_over()
   }
 }
@@ -200,18 +158,6 @@ test "while groups are in the canyons, q stops the clock and asks first" {
 }
 
 const question = "Quit, and give up this week?"
-
-// Goes on by this many screens, by Enter, by p or by playing the day out.
-fn Player.go_on(edit self, screens: Int) {
-  for _ in 0..screens {
-    if @app.screen == :watching {
-      @press("1l2l3l")
-      @finish_day()
-    } else {
-      @press(if @app.screen == :results { "p" } else { "\r" })
-    }
-  }
-}
 
 test "q asks first in the guide, in a replay, on Tuesday morning and on Friday evening" {
   (screens, keys, sign) = each(
@@ -274,7 +220,7 @@ test "no keys lose a week without asking, and playing on changes nothing" (press
 // Presses keys from one screen of the week, and judges what's at stake by what the player has seen.
 fn check_quitting(app: App, presses: [u8]) {
   keys = ["q", "?", "\r", "n", "\x1b", "q", left, " ", "l", "2", "f", "y", "p"]
-  var player = Player { app, session: ui.Session.new((80, 24)) }
+  var player = Player.of(app)
   var is_at_stake = true, asked_from: App? = none
   for press in presses {
     screen = player.screen()
@@ -305,23 +251,11 @@ fn check_quitting(app: App, presses: [u8]) {
 test "the first minute of a call is as slow as the rest" {
   var player = Player.new()
   player.press(each("f", ""))
-  while not player.screen().contains("ON THE RADIO") { player.wait(100ms) }
+  player.wait_for("ON THE RADIO")
   player.wait(800ms)
   expect player.screen().contains("Monday 08:06")
   player.wait(100ms)
   expect player.screen().contains("Monday 08:07")
-}
-
-// Returns how long the screen takes to show another minute.
-fn Player.time_minute(edit self) -> Duration {
-  start = @app.week.today.now
-  var waited = 0ms
-  while @screen().contains("Monday {clock_time(start)}") and waited < 2s {
-    @session.advance(100ms)
-    waited += 100ms
-  }
-
-  waited
 }
 
 // Returns how long a minute should last, going by what's on the screen.
@@ -400,35 +334,10 @@ test "a week of holding has every group lifted out, in the evenings and in the r
 }
 
 // On this seed's Monday, the quick group is in Fern Gorge, which stays dry.
-fn Player.on_dry_day() -> Player { Player.new(5) }
-
-fn Player.fern_gorge(self) -> day.Descent { @app.week.today.descents[0] }
-fn Player.title(edit self) -> Text { @screen().lines()[2] }
-fn Player.lane(edit self) -> Text { @screen().lines()[2..8].join("\n") }
-
-// Plays until the clock shows a minute, or the trip in Fern Gorge ends. Each call there before then
-// gets CONTINUE at once, if `answers_calls` is true.
-fn Player.play_until(edit self, minute: Minute, answers_calls: Bool = true) {
-  while @app.week.today.now < minute and @fern_gorge().trip.stage == :descending {
-    if answers_calls and @fern_gorge().needs_answer() { @press("1c") }
-    @session.advance(@app.minute_length())
-    _ = @screen()
-  }
-}
-
-fn Player.press_at(edit self, minute: Minute, keys: Str) {
-  @play_until(minute)
-  @press(keys)
-}
-
-// Plays the trip in Fern Gorge out, and returns when it ended and its points.
-fn Player.ending(edit self) -> (Text, Int) {
-  @play_until(at(23, 59))
-  (clock_time(@app.week.today.now), @fern_gorge().trip.points())
-}
+const dry_day = 5
 
 test "u takes back a LEAVE, and the group calls and finishes as usual" {
-  var player = Player.on_dry_day()
+  var player = Player.new(dry_day)
   player.press_at(at(8, 1), "l")
   expect player.lane().contains("LEAVE sent, not heard yet")
   player.press_at(at(8, 3), each("u", "U"))
@@ -439,7 +348,7 @@ test "u takes back a LEAVE, and the group calls and finishes as usual" {
 }
 
 test "once a CONTINUE that was sent ahead is taken back, the group calls and waits" {
-  var player = Player.on_dry_day()
+  var player = Player.new(dry_day)
   player.press_at(at(8, 15), "c")
   player.press_at(at(8, 30), "u")
   expect player.fern_gorge().trip.cell == 10
@@ -452,7 +361,7 @@ test "once a CONTINUE that was sent ahead is taken back, the group calls and wai
 }
 
 test "u brings back the message that was replaced, and goes back only one step" {
-  var player = Player.on_dry_day()
+  var player = Player.new(dry_day)
   player.press_at(at(8, 1), "h")
   player.press_at(at(8, 2), "l")
   player.press_at(at(8, 3), "u")
@@ -467,7 +376,7 @@ test "u brings back the message that was replaced, and goes back only one step" 
 }
 
 test "a group holds on if its CONTINUE is taken back during a pause" {
-  var player = Player.on_dry_day()
+  var player = Player.new(dry_day)
   player.press_at(at(8, 6), "h")
   player.press_at(at(8, 27), " cu ")
   expect player.title().contains("CONTINUE taken back")
@@ -476,7 +385,7 @@ test "a group holds on if its CONTINUE is taken back during a pause" {
 }
 
 test "a HOLD that was refused isn't a message, so u takes back the one before it" {
-  var player = Player.on_dry_day()
+  var player = Player.new(dry_day)
   player.press_at(at(9, 0), "lh")
   expect player.fern_gorge().trip.cell == 20 and player.title().contains("No high ground ahead")
   player.press("u")
@@ -486,7 +395,7 @@ test "a HOLD that was refused isn't a message, so u takes back the one before it
 }
 
 test "u is for the chosen group alone, and for today alone" {
-  var player = Player.on_dry_day()
+  var player = Player.new(dry_day)
   player.press_at(at(8, 1), "1l2l1u")
   expect player.screen().count("taken back") == 1 and player.ending() == ("09:48", 100)
   expect player.screen().contains("Climbed out safely. +8")
@@ -498,7 +407,7 @@ test "u is for the chosen group alone, and for today alone" {
 }
 
 test "u takes back a message that can't reach its group" {
-  var player = Player.on_dry_day()
+  var player = Player.new(dry_day)
   player.press_at(at(9, 30), "h")
   expect player.fern_gorge().trip.cell == 30 and player.title().contains("No high ground ahead")
   expect not player.lane().contains("can't reach them")
@@ -511,7 +420,7 @@ test "u takes back a message that can't reach its group" {
 
 test "a notice about u stays until the next key for that group, or the end of its trip" {
   (keys, notice) = each(("u", "Nothing to take back"), ("lu", "LEAVE taken back"))
-  var player = Player.on_dry_day()
+  var player = Player.new(dry_day)
   player.press_at(at(9, 30), "cu{keys}2c3u1 f ??")
   player.play_until(at(9, 47))
   expect player.title().contains(notice)
@@ -524,7 +433,7 @@ test "a notice about u stays until the next key for that group, or the end of it
 }
 
 test "u does nothing behind the guide or the question, after a trip, or on another screen" {
-  var player = Player.on_dry_day()
+  var player = Player.new(dry_day)
   player.press("l")
   match each("?", "q", "ended", "evening", "morning", "results", "title") {
     "ended" => expect player.ending() == ("08:15", 5)
@@ -541,7 +450,7 @@ test "u does nothing behind the guide or the question, after a trip, or on anoth
 }
 
 test "it's too late for a LEAVE that was heard, once the group is out of contact" {
-  var player = Player.on_dry_day()
+  var player = Player.new(dry_day)
   player.press_at(at(8, 1), "l")
   player.play_until(each(at(8, 9), at(8, 14)))
   untouched = player.app.week
@@ -561,7 +470,7 @@ test "it's too late for a LEAVE that was heard, even while the group is in conta
 }
 
 test "it's too late for a message that has brought a group down, though h still holds it again" {
-  var player = Player.on_dry_day()
+  var player = Player.new(dry_day)
   player.press_at(at(8, 6), "h")
   player.press_at(at(8, 27), each("c", "l"))
   player.play_until(at(8, 28))
@@ -575,7 +484,7 @@ test "it's too late for a message that has brought a group down, though h still 
 
 test "it's too late for a HOLD that has a group making for high ground, or holding there" {
   (sent, pressed) = each((at(8, 6), at(8, 7)), (at(8, 33), at(8, 36)), (at(8, 33), at(8, 57)))
-  var player = Player.on_dry_day()
+  var player = Player.new(dry_day)
   player.press_at(sent, "h")
   player.play_until(pressed)
   untouched = player.app.week
@@ -589,7 +498,7 @@ test "a message that was replaced doesn't return once the later one has been hea
     ("hc", at(8, 7), "CONTINUE taken back"),
     ("hc", at(8, 20), "Too late to take back"),
   )
-  var player = Player.on_dry_day()
+  var player = Player.new(dry_day)
   player.press(keys)
   player.press_at(pressed, "u")
   expect player.title().contains(notice) and player.fern_gorge().trip.outbox is none
@@ -613,7 +522,7 @@ test "a group waits again without the LEAVE that its answer replaced, until it h
 }
 
 test "u doesn't send HOLD past the last H" {
-  var player = Player.on_dry_day()
+  var player = Player.new(dry_day)
   player.press_at(at(8, 57), "hc")
   player.play_until(at(9, 0))
   untouched = player.app.week
@@ -629,7 +538,7 @@ test "a group that's still where an answer ended its wait goes back to waiting, 
     (at(8, 33), at(8, 33), "h"),
   )
   pressed = call + each(1, 2)
-  var player = Player.on_dry_day(), silent = Player.on_dry_day()
+  var player = Player.new(dry_day), silent = Player.new(dry_day)
   player.press_at(sent, key)
   player.press_at(pressed, "u")
   expect player.title().contains("taken back") and player.lane().contains("ON THE RADIO")
@@ -639,14 +548,14 @@ test "a group that's still where an answer ended its wait goes back to waiting, 
 }
 
 test "taking a second answer back leaves the first one heard" {
-  var player = Player.on_dry_day()
+  var player = Player.new(dry_day)
   player.press_at(at(8, 7), "c")
   player.press_at(each(at(8, 7), at(8, 8)), "u")
   expect player.lane().contains("CONTINUE heard") and player.ending() == ("09:48", 100)
 }
 
 test "it's too late for a CONTINUE that the group has acted on" {
-  var player = Player.on_dry_day()
+  var player = Player.new(dry_day)
   player.play_until(each(at(8, 9), at(8, 33)))
   untouched = player.app.week
   player.press("u")
@@ -681,17 +590,6 @@ test "the game pauses before a CONTINUE that was sent ahead is heard during a wa
     for _ in at(8, 8)..at(8, 39) { expect player.time_minute() <= 900ms }
     expect player.ending() == ("08:39", -200)
   }
-}
-
-// Lets the clock run, and returns what it shows when it pauses, or none if it gets past `minute`.
-fn Player.pause_by(edit self, minute: Minute) -> Text? {
-  while @app.screen == :watching and @app.week.today.now <= minute {
-    if @screen().contains("PAUSED") { return clock_time(@app.week.today.now) }
-    @session.advance(@app.minute_length())
-    _ = @screen()
-  }
-
-  none
 }
 
 test "a HOLD that was sent ahead pauses the game at an R with a warning, and a LEAVE doesn't" {
