@@ -344,19 +344,20 @@ test "u takes back a LEAVE, and the group calls and finishes as usual" {
   expect player.title().contains("LEAVE taken back") and not player.lane().contains("sent")
   player.play_until(at(8, 6))
   expect player.lane().contains("ON THE RADIO") and player.title().contains("LEAVE taken back")
-  expect player.ending() == ("09:48", 100)
+  expect player.ending_if_answered() == ("09:48", 100)
 }
 
 test "once a CONTINUE that was sent ahead is taken back, the group calls and waits" {
   var player = Player.new(dry_day)
+  player.press_at(at(8, 6), "c")
   player.press_at(at(8, 15), "c")
   player.press_at(at(8, 30), "u")
   expect player.fern_gorge().trip.cell == 10
   player.play_until(at(8, 33))
   expect player.lane().contains("ON THE RADIO") and player.time_minute() == 900ms
-  player.play_until(at(8, 43), answers_calls: false)
+  player.play_until(at(8, 43))
   expect player.fern_gorge().trip.cell == 11
-  player.play_until(at(8, 44), answers_calls: false)
+  player.play_until(at(8, 44))
   expect player.fern_gorge().trip.cell == 12
 }
 
@@ -386,18 +387,19 @@ test "a group holds on if its CONTINUE is taken back during a pause" {
 
 test "a HOLD that was refused isn't a message, so u takes back the one before it" {
   var player = Player.new(dry_day)
-  player.press_at(at(9, 0), "lh")
+  player.answer_calls_until(at(9, 0))
+  player.press("lh")
   expect player.fern_gorge().trip.cell == 20 and player.title().contains("No high ground ahead")
   player.press("u")
   expect player.title().contains("━ LEAVE taken back ━") and not player.title().contains("ahead")
   player.play_until(at(9, 18))
-  expect player.lane().contains("ON THE RADIO") and player.ending() == ("09:48", 100)
+  expect player.lane().contains("ON THE RADIO") and player.ending_if_answered() == ("09:48", 100)
 }
 
 test "u is for the chosen group alone, and for today alone" {
   var player = Player.new(dry_day)
   player.press_at(at(8, 1), "1l2l1u")
-  expect player.screen().count("taken back") == 1 and player.ending() == ("09:48", 100)
+  expect player.screen().count("taken back") == 1 and player.ending_if_answered() == ("09:48", 100)
   expect player.screen().contains("Climbed out safely. +8")
   player.finish_day()
   player.press("\r\r")
@@ -408,20 +410,22 @@ test "u is for the chosen group alone, and for today alone" {
 
 test "u takes back a message that can't reach its group" {
   var player = Player.new(dry_day)
-  player.press_at(at(9, 30), "h")
+  player.answer_calls_until(at(9, 30))
+  player.press("h")
   expect player.fern_gorge().trip.cell == 30 and player.title().contains("No high ground ahead")
   expect not player.lane().contains("can't reach them")
   player.press("l")
   expect player.lane().contains("LEAVE can't reach them")
   player.press("u")
   expect player.title().contains("LEAVE taken back") and not player.lane().contains("can't reach")
-  expect player.ending() == ("09:48", 100)
+  expect player.ending_if_answered() == ("09:48", 100)
 }
 
 test "a notice about u stays until the next key for that group, or the end of its trip" {
   (keys, notice) = each(("u", "Nothing to take back"), ("lu", "LEAVE taken back"))
   var player = Player.new(dry_day)
-  player.press_at(at(9, 30), "cu{keys}2c3u1 f ??")
+  player.answer_calls_until(at(9, 30))
+  player.press("cu{keys}2c3u1 f ??")
   player.play_until(at(9, 47))
   expect player.title().contains(notice)
   match each("c", "l", "h", "") {
@@ -485,7 +489,8 @@ test "it's too late for a message that has brought a group down, though h still 
 test "it's too late for a HOLD that has a group making for high ground, or holding there" {
   (sent, pressed) = each((at(8, 6), at(8, 7)), (at(8, 33), at(8, 36)), (at(8, 33), at(8, 57)))
   var player = Player.new(dry_day)
-  player.press_at(sent, "h")
+  player.answer_calls_until(sent)
+  player.press("h")
   player.play_until(pressed)
   untouched = player.app.week
   player.press("u")
@@ -521,9 +526,10 @@ test "a group waits again without the LEAVE that its answer replaced, until it h
   expect player.fern_gorge().needs_answer()
 }
 
-test "u doesn't send HOLD past the last H" {
+test "once the group has left the last H, u is too late to bring back a HOLD" {
   var player = Player.new(dry_day)
-  player.press_at(at(8, 57), "hc")
+  player.answer_calls_until(at(8, 57))
+  player.press("hc")
   player.play_until(at(9, 0))
   untouched = player.app.week
   player.press("u")
@@ -539,23 +545,26 @@ test "a group that's still where an answer ended its wait goes back to waiting, 
   )
   pressed = call + each(1, 2)
   var player = Player.new(dry_day), silent = Player.new(dry_day)
-  player.press_at(sent, key)
+  player.answer_calls_until(sent)
+  player.press(key)
   player.press_at(pressed, "u")
   expect player.title().contains("taken back") and player.lane().contains("ON THE RADIO")
-  silent.play_until(call)
-  silent.play_until(pressed, answers_calls: false)
+  silent.answer_calls_until(call)
+  silent.play_until(pressed)
   expect player.fern_gorge().trip == silent.fern_gorge().trip
 }
 
 test "taking a second answer back leaves the first one heard" {
   var player = Player.new(dry_day)
+  player.press_at(at(8, 6), "c")
   player.press_at(at(8, 7), "c")
   player.press_at(each(at(8, 7), at(8, 8)), "u")
-  expect player.lane().contains("CONTINUE heard") and player.ending() == ("09:48", 100)
+  expect player.lane().contains("CONTINUE heard") and player.ending_if_answered() == ("09:48", 100)
 }
 
 test "it's too late for a CONTINUE that the group has acted on" {
   var player = Player.new(dry_day)
+  player.press_at(at(8, 6), "c")
   player.play_until(each(at(8, 9), at(8, 33)))
   untouched = player.app.week
   player.press("u")
@@ -610,6 +619,7 @@ test "a HOLD or a LEAVE that was sent ahead to an H doesn't pause the game" {
 
 test "a LEAVE pauses the game if the group arrives at an H under HOLD, with a warning" {
   var player = Player.new(13)
+  player.press_at(at(8, 6), "c")
   player.press_at(at(8, 15), "h")
   player.press_at(at(8, 40), "l")
   expect player.pause_by(at(9, 0)) == "08:57" and player.title().contains("Still send LEAVE?")
@@ -618,7 +628,7 @@ test "a LEAVE pauses the game if the group arrives at an H under HOLD, with a wa
 test "each group that the game paused for is asked about, until its own key or Space" {
   var player = Player.new(105)
   player.press("3c1")
-  player.play_until(at(8, 10), answers_calls: false)
+  player.press_at(at(8, 10), "c")
   player.press_at(at(8, 15), "h2")
   expect player.pause_by(at(8, 35)) == "08:35" and player.app.selected == 1
   player.press("cuf??qn1")
@@ -654,7 +664,7 @@ test "u takes back a message whose key was pressed twice" {
   player.press("llu")
   expect player.title().contains("LEAVE taken back") and not player.lane().contains("sent")
   for minute in at(8, 5)..=at(8, 17) {
-    player.play_until(minute, answers_calls: false)
+    player.play_until(minute)
     expect player.lane().contains("ON THE RADIO") == (at(8, 6) <= minute < at(8, 17))
   }
 }

@@ -90,17 +90,16 @@ pub fn Player.finish_day(edit self) {
   _ = @run_while(whole_minute, (_, app, _) => app.screen == :watching)
 }
 
-// Plays until the clock shows a minute, or the trip in Fern Gorge ends. Each call there before then
-// gets CONTINUE at once, if `answers_calls` is true.
-pub fn Player.play_until(edit self, minute: Minute, answers_calls: Bool = true) {
-  while @now() < minute and @fern_gorge().trip.stage == :descending {
-    if answers_calls and @fern_gorge().needs_answer() { @press("1c") }
-    start = @now()
-    _ = @run_while(whole_minute, (_, app, _) => app.week.today.now == start)
-  }
+// Plays until the clock shows a minute, or the trip in Fern Gorge ends. It sends nothing.
+pub fn Player.play_until(edit self, minute: Minute) {
+  _ = @run_while(whole_minute, (_, app, _) => is_under_way_before(app, minute))
 }
 
-// Plays the trip in Fern Gorge out, and returns when it ended and its points.
+fn is_under_way_before(app: App, minute: Minute) -> Bool {
+  app.week.today.now < minute and app.week.today.descents[0].trip.stage == :descending
+}
+
+// Plays the trip in Fern Gorge out, and returns when it ended and its points. It sends nothing.
 pub fn Player.ending(edit self) -> (Text, Int) {
   @play_until(day_length)
   (clock_time(@now()), @fern_gorge().trip.points())
@@ -116,6 +115,19 @@ pub fn Player.press(edit self, keys: Str) {
 pub fn Player.press_at(edit self, minute: Minute, keys: Str) {
   @play_until(minute)
   @press(keys)
+}
+
+// Plays as play_until does, but answers each call from Fern Gorge with CONTINUE at once.
+pub fn Player.answer_calls_until(edit self, minute: Minute) {
+  while is_under_way_before(@app, minute) {
+    if @fern_gorge().needs_answer() { @press("1c") }
+    @play_until(@now() + 1)
+  }
+}
+
+pub fn Player.ending_if_answered(edit self) -> (Text, Int) {
+  @answer_calls_until(day_length)
+  @ending()
 }
 
 // Goes on by this many screens, by Enter, by p or by calling every group out.
