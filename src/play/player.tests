@@ -12,6 +12,9 @@ pub const left = "\x1b[D"
 pub const right = "\x1b[C"
 pub const down = "\x1b[B"
 
+// On this seed's Monday, the quick group is in Fern Gorge, which stays dry.
+pub const dry_day = 5
+
 pub data Player { app: App, session: ui.Session }
 
 pub fn Player.of(take app: App) -> Player { Player { app, session: ui.Session.new((80, 24)) } }

@@ -1,0 +1,19 @@
+// The three rows of the log.
+import ../fixtures { at }
+import ./player { Player }
+
+test "when a minute brings four lines, the log shows the last in the next minute" {
+  lines: List<Text> = [
+    " 08:32 Teva: A flood's going by below us. We're all safe up here.",
+    " 08:32 Maya's group has climbed out of Black Slot.",
+    " 08:32 Guava Hill's gauge is dead. Its hut will call every 10 min.",
+    " 08:32 Ines: We can't wait any longer. Going on.",
+  ]
+  var player = Player.new(5291)
+  player.go_on(12)
+  player.press("1h2l")
+  player.play_until(at(8, 32))
+  expect player.screen().lines()[20..23].join("\n") == lines[..3].join("\n")
+  player.play_until(at(8, 33))
+  expect player.screen().lines()[20..23].join("\n") == lines[1..].join("\n")
+}
