@@ -2,6 +2,9 @@
 import ../fixtures { at }
 import ./player { Player }
 
+// On this seed's Friday, a gauge fails at 08:32, when all three groups can have news too.
+const crowded_friday = 5291
+
 test "when a minute brings four lines, the log shows the last in the next minute" {
   lines: List<Text> = [
     " 08:32 Teva: A flood's going by below us. We're all safe up here.",
@@ -9,7 +12,7 @@ test "when a minute brings four lines, the log shows the last in the next minute
     " 08:32 Guava Hill's gauge is dead. Its hut will call every 10 min.",
     " 08:32 Ines: We can't wait any longer. Going on.",
   ]
-  var player = Player.new(5291)
+  var player = Player.new(crowded_friday)
   player.go_on(12)
   player.press("1h2l")
   player.play_until(at(8, 32))

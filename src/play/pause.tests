@@ -1,9 +1,20 @@
 // The pause before a group hears a careless message that was sent ahead.
 import ../fixtures { at }
-import ./player { Player }
+import ./player { Player, usual_day }
+
+// On this seed's Monday, Fern Gorge's WARNING first shows at 08:08, just as its group reaches the
+// first H. If it goes on at once, it's stranded at 08:39.
+const warned_on_arrival = 96
+
+// Here Fern Gorge has no WARNING at its first H or its first R, but has one at its second H at
+// 08:57.
+const warned_at_second_h = 13
+
+// Here the first group and the third can both reach a contact point at 08:35, each with a WARNING.
+const two_warned_at_once = 105
 
 test "the game pauses before a CONTINUE that was sent ahead is heard during a warning" {
-  var player = Player.new(96)
+  var player = Player.new(warned_on_arrival)
   player.press("cf")
   player.wait(3s)
   expect player.screen().contains("08:08   PAUSED")
@@ -23,7 +34,7 @@ test "the game pauses before a CONTINUE that was sent ahead is heard during a wa
 
 test "a HOLD that was sent ahead pauses the game at an R with a warning, and a LEAVE doesn't" {
   (key, pause) = each(("h", "08:33"), ("l", "never"))
-  var player = Player.new(1)
+  var player = Player.new(usual_day)
   player.press("c")
   expect player.pause_by(at(8, 14)) is none
   player.press(key)
@@ -32,13 +43,13 @@ test "a HOLD that was sent ahead pauses the game at an R with a warning, and a L
 }
 
 test "a HOLD or a LEAVE that was sent ahead to an H doesn't pause the game" {
-  var player = Player.new(96)
+  var player = Player.new(warned_on_arrival)
   player.press(each("h", "l"))
   expect player.pause_by(at(9, 0)) is none
 }
 
 test "a LEAVE pauses the game if the group arrives at an H under HOLD, with a warning" {
-  var player = Player.new(13)
+  var player = Player.new(warned_at_second_h)
   player.press_at(at(8, 6), "c")
   player.press_at(at(8, 15), "h")
   player.press_at(at(8, 40), "l")
@@ -46,7 +57,7 @@ test "a LEAVE pauses the game if the group arrives at an H under HOLD, with a wa
 }
 
 test "each group that the game paused for is asked about, until its own key or Space" {
-  var player = Player.new(105)
+  var player = Player.new(two_warned_at_once)
   player.press("3c1")
   player.press_at(at(8, 10), "c")
   player.press_at(at(8, 15), "h2")
@@ -63,7 +74,7 @@ test "each group that the game paused for is asked about, until its own key or S
 }
 
 test "the game pauses if u brings back a careless message as its group arrives, but only once" {
-  var player = Player.new(96)
+  var player = Player.new(warned_on_arrival)
   player.press("ch")
   player.play_until(at(8, 8))
   expect not player.app.is_paused
@@ -74,7 +85,7 @@ test "the game pauses if u brings back a careless message as its group arrives, 
 }
 
 test "a careless message to a group that's in contact doesn't pause the game" {
-  var player = Player.new(96)
+  var player = Player.new(warned_on_arrival)
   player.press_at(at(8, 8), each("c", "chu"))
   expect player.pause_by(at(8, 38)) is none and player.ending() == ("08:39", -200)
 }

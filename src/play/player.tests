@@ -12,15 +12,20 @@ pub const left = "\x1b[D"
 pub const right = "\x1b[C"
 pub const down = "\x1b[B"
 
-// On this seed's Monday, the quick group is in Fern Gorge, which stays dry.
+// On this seed's Monday, the quick group is in Fern Gorge, which stays dry. If its calls are
+// answered at once, they come at 08:06 (H), 08:33 (R), 08:57 (H) and 09:18 (R).
 pub const dry_day = 5
+
+// This is the seed for a test that needs no special weather. On its Monday, the quick group is in
+// Fern Gorge too, but has a WARNING if it's at the R by 08:33.
+pub const usual_day = 1
 
 pub data Player { app: App, session: ui.Session }
 
 pub fn Player.of(take app: App) -> Player { Player { app, session: ui.Session.new((80, 24)) } }
 
 // Starts as Monday's groups set off.
-pub fn Player.new(seed: Int = 1) -> Player {
+pub fn Player.new(seed: Int = usual_day) -> Player {
   var player = Player.of(App.new(seed))
   player.press("\r\r\r")
   player

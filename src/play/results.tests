@@ -39,6 +39,7 @@ fn careful_answers(frame: Frame) -> Text {
   keys
 }
 
+// Any seeds would do, if careful play has both full trips and exits.
 test "a week that's played by the colors on the screen strands nobody, and has full trips" {
   set_time_limit(120s)
   var player = Player.of(App.new(each(1, 42)))

@@ -2,6 +2,12 @@
 import ../fixtures { at }
 import ./player { Player, dry_day }
 
+// On this seed's Monday, Fern Gorge's group has a WARNING when it first calls, at 08:06.
+const warned_at_first_call = 35
+
+// Here a flood is passing below Fern Gorge's first H at 08:32.
+const flood_below_first_h = 23
+
 test "a group that's still where an answer ended its wait goes back to waiting, as if untold" {
   (call, sent, key) = each(
     (at(8, 6), at(8, 1), "c"),
@@ -21,7 +27,7 @@ test "a group that's still where an answer ended its wait goes back to waiting, 
 }
 
 test "a group waits again without the LEAVE that its answer replaced, until it has moved on" {
-  var player = Player.new(1)
+  var player = Player.new()
   player.press_at(at(8, 6), "lc")
   if each(true, false) {
     player.press_at(at(8, 7), "u")
@@ -66,7 +72,7 @@ test "it's too late for a LEAVE that was heard, once the group is out of contact
 }
 
 test "it's too late for a LEAVE that was heard, even while the group is in contact" {
-  var player = Player.new(each(5, 35))
+  var player = Player.new(each(dry_day, warned_at_first_call))
   player.press_at(at(8, 6), "l")
   player.press_at(each(at(8, 7), at(8, 8)), "u")
   expect player.title().contains("Too late to take back")
@@ -121,7 +127,7 @@ test "once the group has left the last H, u is too late to bring back a HOLD" {
 }
 
 test "u doesn't bring a holding group down by a LEAVE that was mended long before" {
-  var player = Player.new(23)
+  var player = Player.new(flood_below_first_h)
   player.press_at(at(8, 1), "h")
   player.press_at(at(8, 20), "lh")
   player.press_at(at(8, 31), "u")

@@ -77,7 +77,7 @@ test "a HOLD that was refused isn't a message, so u takes back the one before it
 }
 
 test "u takes back a message whose key was pressed twice" {
-  var player = Player.new(1)
+  var player = Player.new()
   player.press("llu")
   expect player.title().contains("LEAVE taken back") and not player.lane().contains("sent")
   for minute in at(8, 5)..=at(8, 17) {
@@ -87,13 +87,13 @@ test "u takes back a message whose key was pressed twice" {
 }
 
 test "u brings back what a message replaced, even if its key was pressed twice" {
-  var player = Player.new(1)
+  var player = Player.new()
   player.press("hllu")
   expect player.lane().contains("HOLD sent, not heard yet")
 }
 
 test "repeating the message that's waiting clears the notice, and does nothing else" {
-  var player = Player.new(1)
+  var player = Player.new()
   player.press("hlu")
   untouched = player.app.week
   player.press("h")
@@ -137,7 +137,7 @@ test "u does nothing behind the guide or the question, after a trip, or on anoth
     "evening" => player.go_on(1)
     "morning" => player.go_on(2)
     "results" => player.go_on(14)
-    "title" => player.app = App.new(5)
+    "title" => player.app = App.new(dry_day)
     key => player.press(key)
   }
 
