@@ -22,3 +22,14 @@ test "the results show how each trip ended, and add up all five days" {
   expect screen.lines()[14..19].map(line => line.words().list().join(" ")) == rows
   expect screen.contains("You scored {score} of a possible {best}.")
 }
+
+test "the last word on a week goes by its share of the possible score" {
+  (scores, line) = each(
+    ([-1000, -1], "The rescue helicopter knows your groups by name."),
+    ([0, 349], "The guests have been asking for their money back."),
+    ([350, 649], "The company stays in business, just."),
+    ([650, 899], "The guides trust your voice on the radio."),
+    ([900, 1000], "The guides say that you can smell rain through rock."),
+  )
+  expect scores.all(score => reputation(score, 1000) == line)
+}

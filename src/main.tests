@@ -52,3 +52,9 @@ test "it says so if there's no terminal" {
   Terminal.attached = false
   expect main() == 1 and Log.lines.any(line => line.contains("can't use the terminal"))
 }
+
+test "a seed that isn't a 64-bit integer is refused" {
+  (seed, reason) = each(("abc", "has to be an integer"), ("9223372036854775808", "is out of range"))
+  Env.arguments = ["--seed", seed]
+  expect main() == 2 and Log.lines == ["canyon: --seed {reason} (see --help)"]
+}

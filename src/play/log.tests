@@ -20,3 +20,14 @@ test "when a minute brings four lines, the log shows the last in the next minute
   player.play_until(at(8, 33))
   expect player.screen().lines()[20..23].join("\n") == lines[1..].join("\n")
 }
+
+test "a line of the log is bright for ten minutes after its own, and then dim" {
+  words = "Ines: Sun's right in the gorge. The water's clear."
+  var player = Player.new()
+  for minute in at(8, 6)..=at(8, 18) {
+    player.play_until(minute)
+    expect player.screen().contains(" 08:06 {words}")
+    runs = player.frame().runs().flat_map(row => row.filter(run => run.text.contains(words)))
+    expect runs.map(run => run.style.dim) == [minute >= at(8, 17)]
+  }
+}

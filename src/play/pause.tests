@@ -89,3 +89,16 @@ test "a careless message to a group that's in contact doesn't pause the game" {
   player.press_at(at(8, 8), each("c", "chu"))
   expect player.pause_by(at(8, 38)) is none and player.ending() == ("08:39", -200)
 }
+
+test "the question replaces a notice about u, which doesn't return when the game resumes" {
+  var player = Player.new(warned_on_arrival)
+  player.press("chu")
+  expect player.title().contains("HOLD taken back")
+  expect player.pause_by(at(8, 8)) == "08:08" and player.title().contains("Still send CONTINUE?")
+  expect not player.screen().contains("taken back")
+  player.press(" ")
+  expect not player.screen().contains("taken back") and not player.screen().contains("Still send")
+  player.play_until(at(8, 9))
+  expect player.lane().contains("On the radio, about to move")
+  expect player.lane().contains("CONTINUE heard")
+}

@@ -75,3 +75,53 @@ test "p does nothing on another screen, or behind the guide" {
   player.press("p")
   expect player.app == untouched
 }
+
+// Plays a week to its results. Each day's keys are pressed at 08:00, and no others.
+fn results_of(seed: Int, keys: [Str; 5]) -> Text {
+  var player = Player.new(seed)
+  for days_keys in keys {
+    player.press(days_keys)
+    player.finish_day()
+    player.press("\r\r")
+  }
+
+  player.screen()
+}
+
+test "a week with no messages ends below zero" {
+  results = results_of(2, ["", "", "", "", ""])
+  expect results.contains("You scored -300 of a possible 1375.")
+  expect results.contains("The rescue helicopter knows your groups by name.")
+}
+
+test "a week with four well-chosen calls earns the guides' trust" {
+  results = results_of(1, ["1l", "", "1l", "", "1l2l"])
+  expect results.contains("You scored 1123 of a possible 1356.")
+  expect results.contains("The guides trust your voice on the radio.")
+}
+
+// Returns the sign of the clock's speed, and the number of the group whose title line is heavy.
+fn speed_and_group(screen: Str) -> (Text, Text) {
+  lines = screen.lines()
+  chosen = lines.first_where(line => line.starts_with("━")) else panic("no group is chosen")
+  (lines[0].words().list()[2], chosen.words().list()[1])
+}
+
+test "the speed and the chosen group last for a week, and the highest seed leads to the lowest" {
+  var player = Player.new(9223372036854775807)
+  for (best, seed) in [(1314, "9223372036854775807"), (1182, "-9223372036854775808")] {
+    expect player.screen().contains("Monday 08:00")
+    expect speed_and_group(player.screen()) == ("»", "1")
+    player.press("f")
+    for weekday in week.Weekday.all[1..] {
+      player.go_on(3)
+      expect player.screen().contains("{weekday.title} 08:00")
+      expect speed_and_group(player.screen()) == ("»»", "3")
+    }
+
+    player.go_on(2)
+    expect player.screen().contains("You scored 110 of a possible {best}.")
+    expect player.screen().contains("--seed {seed}")
+    player.press("p\r")
+  }
+}

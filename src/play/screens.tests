@@ -1,4 +1,5 @@
 // Getting from screen to screen, choosing a group, and the replay.
+import extra/tui { Frame }
 import ../app { App }
 import ./player { Player, down, left, right, up }
 
@@ -45,4 +46,30 @@ test "no keys break the game" (choices: Choices) {
     player.wait_minutes(choice / 16)
     expect (player.app.screen is :evening | :results) == player.app.week.today.is_over()
   }
+}
+
+test "the replay keeps the evening's figures on show, and Enter goes on from it" {
+  var player = Player.new(42)
+  player.go_on(1)
+  evening = player.screen().lines()[20..].join("\n")
+  expect player.screen().contains("Monday 08:40   DAY OVER")
+  expect evening.contains("Today 22 of a possible 300")
+  expect evening.count("  Safe, but") + evening.count("  A good call") == 3
+
+  player.press(left.repeat(3))
+  replay = player.screen()
+  expect replay.contains("Monday 08:34   REPLAY") and replay.contains("Score 22")
+  expect replay.lines()[8].contains("Black Slot")
+  expect replay.lines()[12].contains("Making for the exit, 6 min away")
+  expect replay.lines()[20..].join("\n") == evening
+  player.press("\r")
+  expect player.screen().contains("Day 2 of 5    Score 22")
+}
+
+test "on a larger terminal, the game is drawn in the middle" {
+  (size, margin, top) = each(((100, 30), 10, 3), ((81, 25), 0, 0))
+  var player = Player.new(), expected = Frame.new(size)
+  expected.put_frame(margin, top, player.frame())
+  player.session.resize(size)
+  expect player.frame().runs() == expected.runs()
 }
