@@ -2,7 +2,7 @@
 import ./care
 import ./day { Descent, Lane }
 import ./slope { Minute }
-import ./trip { Message, Trip }
+import ./trip { Message }
 import ./warning { careless_message }
 import ./weather { setting_off }
 import ./week { Week }
@@ -17,8 +17,14 @@ pub type Notice =
   | too_late
   | still_send(Message)
 
-// A message, and how its trip stood just before it was sent.
-pub data Sent { message: Message, before: Trip }
+// What u needs to know about a message.
+pub data Sent {
+  message: Message,
+  // The one that was waiting at the base until then.
+  replaced: Message?,
+  // Whether the group was out of contact when it was sent.
+  was_sent_ahead: Bool,
+}
 
 pub type App {
   pub readonly week: Week,
@@ -120,19 +126,30 @@ pub fn App.send(edit self, message: Message) {
   claim @week.score() == (old @week).score()
 
   // u is for the last key that changed what's waiting, and for no other.
-  spec before = (old @week).today.descents[old @selected].trip
-  claim if @week.today.descents[@selected].trip == before {
+  spec chosen = (old @week).today.descents[old @selected]
+  claim if @week.today.descents[@selected].trip == chosen.trip {
     @latest == old @latest
   } else {
-    @latest[@selected] == Sent { message, before }
+    @latest[@selected] == Sent {
+      message,
+      replaced: chosen.trip.outbox,
+      was_sent_ahead: not chosen.trip.is_in_contact(chosen.canyon),
+    }
   }
 
   Descent { trip, canyon, .. } = @week.today.descents[@selected]
-  @notices[@selected] = if trip.may_be_sent(message, canyon) { none } else { :no_high_ground }
-  @week.send(@selected, message)
-  if @week.today.descents[@selected].trip.outbox != trip.outbox {
-    @latest[@selected] = Sent { message, before: trip }
+  if not trip.may_be_sent(message, canyon) {
+    @notices[@selected] = :no_high_ground
+    return
   }
+
+  @notices[@selected] = none
+  is_repeat = trip.outbox == message
+  if is_repeat or trip.stage != :descending { return }
+
+  was_sent_ahead = not trip.is_in_contact(canyon)
+  @latest[@selected] = Sent { message, replaced: trip.outbox, was_sent_ahead }
+  @week.send(@selected, message)
 }
 
 pub fn App.take_back(edit self) {
@@ -159,8 +176,7 @@ pub fn App.take_back(edit self) {
   // It stops the clock just if it puts a careless message in place of a careful one that was sent
   // ahead.
   spec chosen = (old @week).today.descents[old @selected]
-  spec was_sent_ahead =
-    (old @latest)[old @selected] is some(last) and not last.before.is_in_contact(chosen.canyon)
+  spec was_sent_ahead = (old @latest)[old @selected] is some(last) and last.was_sent_ahead
   spec was_careful = not care.has_careless_message(chosen, (old @week).today.now)
   claim @is_paused
     == (old @is_paused
@@ -175,12 +191,14 @@ pub fn App.take_back(edit self) {
     return
   }
 
-  // If the group has just arrived without a pause, the message that returns may call for one.
-  may_pause = not sent.before.is_in_contact(descent.canyon)
-    and careless_message(descent, @week.today.now) is none
-  is_taken_back = @week.take_back(@selected, sent.before)
+  has_been_asked = careless_message(descent, @week.today.now) is not none
+  is_taken_back = @week.take_back(@selected, sent.replaced)
   @notices[@selected] = if is_taken_back { :taken_back(sent.message) } else { :too_late }
-  if may_pause { @pause_if_careless(@selected) }
+
+  // As a group arrives, the tick checks only the message that's waiting, so the one that u brings
+  // back is checked here. There's no need if the message that was taken back was sent after the
+  // group arrived, or was itself careless: either way, any pause for this arrival has been made.
+  if sent.was_sent_ahead and not has_been_asked { @pause_if_careless(@selected) }
 }
 
 fn App.pause_if_careless(edit self, lane: Lane) {

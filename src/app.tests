@@ -3,6 +3,7 @@ import ./day { Descent }
 import ./fixtures { at, started_game }
 import ./hindsight
 import ./island
+import ./trip { Trip }
 import ./warning { shows_warning }
 
 fn App.trip(self) -> Trip { @week.today.descents[@selected].trip }

@@ -81,7 +81,7 @@ pub spec fn is_enough(day: Day) -> Bool {
   every descent in day.descents {
     if was_careful(descent) {
       not can_strand(descent, descent.trip, day.now)
-        and not (descent.could_be_waiting()
+        and not (descent.can_wait_again()
           and can_strand(descent, descent.trip.unanswered(), day.now))
     }
   }
@@ -167,10 +167,10 @@ pub proof fn is_enough_after_minute(earlier: Day, day: Day) {
     same_canyon_same_danger(before, after, played, after.trip, day.now)
   }
 
-  // A group that could be waiting has either just arrived, or could have been waiting a minute ago,
-  // when silence was careful.
+  // A group that can wait again was either waiting a minute ago, or could wait again then. Either
+  // way, silence was careful.
   prove every lane in 0..3 {
-    if was_careful(day.descents[lane]) and day.descents[lane].could_be_waiting() {
+    if was_careful(day.descents[lane]) and day.descents[lane].can_wait_again() {
       not can_strand(day.descents[lane], day.descents[lane].trip.unanswered(), day.now)
     }
   } by {
@@ -178,13 +178,10 @@ pub proof fn is_enough_after_minute(earlier: Day, day: Day) {
     prove was_careful(before)
     prove after.steps[before.steps.size].before == before.trip
     prove after.steps[before.steps.size].after == after.trip
-    if after.trip.cell == before.trip.cell {
-      waited = before.next(before.trip.unanswered(), none, earlier.now)
-      prove before.could_be_waiting()
-      prove not can_strand(before, waited, day.now)
-      same_canyon_same_danger(before, after, waited, after.trip.unanswered(), day.now)
-    } else {
-      same_canyon_same_danger(after, after, after.trip, after.trip.unanswered(), day.now)
-    }
+    waited = before.next(before.trip.unanswered(), none, earlier.now)
+    prove before.trip.without_message() == before.trip.unanswered() or before.can_wait_again()
+    same_canyon_same_danger(before, before, before.trip, before.trip.without_message(), earlier.now)
+    prove not can_strand(before, waited, day.now)
+    same_canyon_same_danger(before, after, waited, after.trip.unanswered(), day.now)
   }
 }

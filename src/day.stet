@@ -33,26 +33,21 @@ pub fn Descent.needs_answer(self) -> Bool {
   @trip.is_waiting_for_word(@canyon) and @trip.outbox is none
 }
 
-// Returns whether the group would be waiting just where it stands, had it heard nothing here. It
-// would if it came here meaning to go on, and hasn't held since.
-pub fn Descent.could_be_waiting(self) -> Bool {
-  @trip.is_in_contact(@canyon) and @steps.all(step => {
-    Step { before, after } = step
-    after.cell != @trip.cell
-      or (after.minutes_held == before.minutes_held and (after.has_heard or after.orders == :go_on))
-  })
+// Returns whether the group goes back to waiting, if the last message that it heard is taken back.
+// It does if that was a CONTINUE, or a HOLD at an R, that ended a wait just where it still stands.
+pub fn Descent.can_wait_again(self) -> Bool {
+  last = @steps.last_where(step => step.before.outbox is not none) else return false
+  ended_wait = last.before.is_waiting_for_word(@canyon)
+  is_still_there = @trip.is_in_contact(@canyon) and @trip.has_heard
+
+  // Only another message turns a group from its exit, or brings it down.
+  is_committed = @trip.orders == :leave or @trip.is_holding(@canyon)
+  ended_wait and is_still_there and not is_committed
 }
 
-// Returns whether the latest message ended a wait in the group's cell. It was sent when the trip
-// stood as `before`, and has been heard.
-fn Descent.ended_wait_here(self, before: Trip) -> Bool {
-  was_answered = before.cell == @trip.cell and before.has_heard
-  @trip.has_heard and not was_answered and @could_be_waiting()
-}
-
-// Takes back the latest message, which was sent when the trip stood as `before`. Returns false, and
-// does nothing, if it's too late.
-fn Descent.take_back(edit self, before: Trip) -> Bool {
+// Takes back the latest message, which took the place of `replaced`. Returns false, and does
+// nothing, if it's too late.
+fn Descent.take_back(edit self, replaced: Message?) -> Bool {
   // It moves no group. Nor does it change the orders of one that's out of contact, making for an
   // exit or holding.
   spec was = old @trip
@@ -66,18 +61,17 @@ fn Descent.take_back(edit self, before: Trip) -> Bool {
 
   // A message that's still waiting can always be taken back, and the one that it replaced returns.
   claim if was.outbox is not none {
-    result and @trip.outbox == before.outbox and @trip.without_message() == was.without_message()
+    result and @trip.outbox == replaced and @trip.without_message() == was.without_message()
   }
 
   if @trip.outbox is not none {
-    @trip.set_outbox(before.outbox)
-    return true
+    @trip.set_outbox(replaced)
+  } else if @can_wait_again() {
+    @trip = @trip.unanswered()
+  } else {
+    return false
   }
 
-  // Only another message turns a group from its exit, or brings it down.
-  is_committed = @trip.orders == :leave or @trip.is_holding(@canyon)
-  if is_committed or not @ended_wait_here(before) { return false }
-  @trip = @trip.unanswered()
   true
 }
 
@@ -168,22 +162,22 @@ pub fn Day.send(edit self, lane: Lane, message: Message) {
 }
 
 // Says that this is `earlier` with a message to one group taken back. That sends nothing, and in
-// the canyon, at most has a group that could be waiting on the radio do so again.
+// the canyon, at most has a group that can wait again do so.
 pub spec fn Day.is_after_taking_back(self, earlier: Day, lane: Lane) -> Bool {
   @wind == earlier.wind and @now == earlier.now and every other in 0..3 {
     (before, trip) = (earlier.descents[other], @descents[other].trip)
     @descents[other] == if other == lane { Descent { ..before, trip } } else { before }
       and (trip.outbox is none or before.trip.outbox is not none)
       and (trip.without_message() == before.trip.without_message()
-        or (before.could_be_waiting() and trip == before.trip.unanswered()))
+        or (before.can_wait_again() and trip == before.trip.unanswered()))
   }
 }
 
-pub fn Day.take_back(edit self, lane: Lane, before: Trip) -> Bool {
+pub fn Day.take_back(edit self, lane: Lane, replaced: Message?) -> Bool {
   claim @is_after_taking_back(old self, lane)
   claim result or self == old self
 
-  @descents[lane].take_back(before)
+  @descents[lane].take_back(replaced)
 }
 
 spec fn trip_after(descent: Descent, minute: Minute) -> Trip {

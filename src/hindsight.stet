@@ -150,9 +150,7 @@ pub fn best_possible(day: Day) -> Int {
 fn open_to_choice(descent: Descent, index: Int) -> Trip {
   trip = descent.steps[index].before
   then = Descent { ..descent, trip, steps: copy descent.steps[..index] }
-  answered = then.steps.last_where(step => step.before.outbox is not none)
-  can_wait_again = answered is some(step) and not step.before.has_heard and then.could_be_waiting()
-  if can_wait_again { trip.unanswered() } else { trip.without_message() }
+  if then.can_wait_again() { trip.unanswered() } else { trip.without_message() }
 }
 
 // Says that some messages would have completed the trip, from the last minute that the group began

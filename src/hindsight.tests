@@ -62,7 +62,7 @@ test "calling a group out isn't praised if taking back its answer would have let
   bursts: List<Burst> = [Burst { slope: 0, from: at(8, 23), until: at(8, 24), rain: 40 }]
   var script = Script { lane: 1, messages: [(at(8, 42), :go_on)], bursts }
   var day = script.day_at(at(8, 43))
-  expect day.take_back(1, script.descent_at(at(8, 42)).trip)
+  expect day.take_back(1, replaced: none)
   expect day.descents[1].left_alone(day.now).0.stage == :completed
 
   script.messages.push((at(8, 43), :leave))

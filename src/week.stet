@@ -3,7 +3,7 @@ import random
 import ./care
 import ./day { Day, Lane }
 import ./dealer
-import ./trip { Message, Trip }
+import ./trip { Message }
 import ./weather { Outlook }
 
 pub table Weekday | title: Str {
@@ -95,12 +95,12 @@ pub fn Week.send(edit self, lane: Lane, message: Message) {
   @today.send(lane, message)
 }
 
-pub fn Week.take_back(edit self, lane: Lane, before: Trip) -> Bool {
+pub fn Week.take_back(edit self, lane: Lane, replaced: Message?) -> Bool {
   claim @today.is_after_taking_back(old @today, lane)
   claim self == Week { ..old self, today: @today }
   claim @score() == (old self).score()
 
-  @today.take_back(lane, before)
+  @today.take_back(lane, replaced)
 }
 
 pub fn Week.advance(edit self) {
