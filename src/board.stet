@@ -2,6 +2,7 @@
 import extra/tui { Frame, Style }
 import ./app { App }
 import ./day { Day, clock_time }
+import ./debrief
 import ./gauges { Severity }
 import ./hindsight
 import ./lane
@@ -106,7 +107,7 @@ fn draw_log(edit frame: Frame, day: Day) {
 
 fn draw_verdicts(edit frame: Frame, day: Day) {
   for index, descent in day.descents {
-    verdict = hindsight.verdict(descent) else panic("every trip has ended by the evening")
+    verdict = debrief.verdict(descent) else panic("every trip has ended by the evening")
     points = descent.trip.points()
     frame.put(1, log_top + index, descent.group.guide, strong)
     frame.append("{points}  ".pad_start(7), Style { color: if points < 0 { :red } else { :green } })

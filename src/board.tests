@@ -54,7 +54,7 @@ test "the evening puts each trip's points and whole verdict beside its guide" {
   for index, descent in descents {
     line = evening(app).text().lines()[20 + index]
     expect line.words().list().join(" ")
-      == "{descent.group.guide} {descent.trip.points()} {hindsight.verdict(descent) else ""}"
+      == "{descent.group.guide} {descent.trip.points()} {debrief.verdict(descent) else ""}"
   }
 }
 

@@ -59,6 +59,9 @@ pub fn day_with(bursts: [Burst], lane: Lane = 0, group: Group = :students) -> Da
 // This catches Maya's group in Fern Gorge at 09:19, unless it takes the first exit or the second.
 pub const morning_flood = [Burst { slope: 2, from: 104, until: 130, rain: 60 }]
 
+// This starts as the morning flood does, but outlasts any hold.
+pub const lasting_flood = [Burst { ..morning_flood[0], until: 300 }]
+
 // No exit lies between this canyon's contact points at 16 and 21.
 pub const seven_falls_lane: Lane = 2
 

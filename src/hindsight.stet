@@ -1,9 +1,8 @@
-// What the base can work out in the evening, when the whole day's water is known.
-import ./day { Day, Descent, clock_time }
-import ./river { flood_level }
+// Searches for what else the base could have done, now that the whole day's water is known.
+import ./day { Day, Descent }
 import ./search { outcome, thinned }
 import ./slope { Minute }
-import ./trip { Message, Trip, hold_limit, least_completion_points, stranding_penalty }
+import ./trip { Message, Trip, least_completion_points, stranding_penalty }
 import ./weather { setting_off }
 
 // Returns the most points that a trip can still earn, whatever is sent or not in each minute.
@@ -155,61 +154,26 @@ fn open_to_choice(descent: Descent, index: Int) -> Trip {
 
 // Says that some messages would have completed the trip, from the last minute that the group began
 // without orders to leave. Only a completed trip earns 56 or more, and every one does.
-spec fn could_have_finished(descent: Descent) -> Bool {
+pub spec fn could_have_finished(descent: Descent) -> Bool {
   index = descent.steps.find_last_where(step => step.before.orders != :leave) else return false
   most_points(descent, open_to_choice(descent, index), setting_off + index) >= 56
 }
 
-// Returns a line on how a trip went, or none if it hasn't ended.
-pub fn verdict(descent: Descent) -> Text? {
-  claim (result is none) == (descent.trip.stage == :descending)
-  claim if result is some(line) {
-    line.starts_with("A good call")
-      == (descent.trip.stage == :climbed_out and not could_have_finished(descent))
-  }
+// What would have become of a group that climbed out, had it not been called out.
+pub type Alternative =
+  | finished_by_continuing
+  | finished_by_waits
+  | finished_by_hold
+  | caught_at(Minute)  // Nothing would have helped. This is when it's caught if it never waits.
 
-  match descent.trip.stage {
-    :descending => none
-    :completed => closest_call(descent)
-    :climbed_out => had_they_gone_on(descent)
-    :lifted_out =>
-      "Lifted out at {clock_time(ended_at(descent))}, after {hold_limit} minutes of holding."
-    :stranded => cause_of_stranding(descent)
-  }
-}
-
-fn minute_of(step_index: Int) -> Minute { setting_off + step_index + 1 }
-
-fn ended_at(descent: Descent) -> Minute {
-  index = descent.steps.find_where(step => step.after.stage != :descending)
-    else panic("a trip's end is recorded")
-  minute_of(index)
-}
-
-fn closest_call(descent: Descent) -> Text {
-  var peak = 0
-  for index, step in descent.steps {
-    if step.after.stage != :descending { break }
-    peak = max(peak, descent.river.flow(step.after.cell, minute_of(index)))
-  }
-
-  rise = "water rose to {100 * peak / flood_level}% of a flood."
-  match (descent.trip.minutes_held, peak < flood_level / 4) {
-    (0, true) => "A full trip, in quiet water."
-    (0, false) => "A full trip, though the {rise}"
-    (held, true) => "A full trip, {held} min held, in quiet water."
-    (held, false) => "A full trip, {held} min held. The {rise}"
-  }
-}
-
-fn had_they_gone_on(descent: Descent) -> Text {
-  claim result.starts_with("A good call") == not could_have_finished(descent)
+pub fn had_they_gone_on(descent: Descent) -> Alternative {
+  claim (result is :caught_at(_)) == not could_have_finished(descent)
 
   // This is the step in which the group first heard the LEAVE that it obeyed.
   index = descent.steps.find_last_where(step => step.before.orders != :leave)
     else panic("every trip starts with orders to go on")
   undecided = open_to_choice(descent, index)
-  start = minute_of(index) - 1
+  start = setting_off + index
 
   var hurried = copy undecided, now = start
   while hurried.stage == :descending {
@@ -222,21 +186,12 @@ fn had_they_gone_on(descent: Descent) -> Text {
   }
 
   if hurried.stage == :completed {
-    "Safe, but if you'd said to continue, they'd have finished."
+    :finished_by_continuing
   } else if best_points(descent, undecided, start) < least_completion_points {
-    "A good call. A flood would have caught them at {clock_time(now)}."
+    :caught_at(now)
   } else if can_finish_by_waits(descent, undecided, start) {
-    "Safe, but with the right waits, they could have finished."
+    :finished_by_waits
   } else {
-    "Safe, but with a hold, they could have finished."
+    :finished_by_hold
   }
-}
-
-fn cause_of_stranding(descent: Descent) -> Text {
-  caught_at = ended_at(descent)
-  cell = descent.trip.cell
-  source = descent.river.catchments.max_by(catchment => catchment.flow(cell, caught_at))
-    else panic("a river has catchments")
-  fell_at = caught_at - source.stream.travel_time(cell)
-  "Caught at {clock_time(caught_at)}, mainly by rain on {source.stream.name} at {clock_time(fell_at)}."
 }
