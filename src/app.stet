@@ -1,6 +1,7 @@
 // The state of the interface, and what the player can do to it.
 import ./care
 import ./day { Descent, Lane }
+import ./debrief { Debrief }
 import ./slope { Minute }
 import ./trip { Message }
 import ./warning { careless_message }
@@ -40,6 +41,8 @@ pub type App {
   pub readonly is_fast: Bool = false,
   // The minute that the evening's replay is showing.
   pub readonly replayed: Minute = 0,
+  // One for each day that's over, from Monday on.
+  pub readonly debriefs: List<Debrief> = [],
 }
   // The evening gives away the real water, so it comes just when the last trip has ended.
   claim (@screen is :evening | :results) == @week.today.is_over()
@@ -47,6 +50,11 @@ pub type App {
 
   // The replay shows a minute that has been played.
   claim if @screen == :evening { setting_off < @replayed <= @week.today.now }
+
+  // A debrief is worked out once, as its day ends, and is never out of date.
+  claim @debriefs.size == @week.past.size + if @week.today.is_over() { 1 } else { 0 }
+  claim every index, day in @week.past { @debriefs[index] == Debrief.of(day) }
+  claim if @week.today.is_over() { @debriefs[@week.past.size] == Debrief.of(@week.today) }
 
   // Only these five touch the week, or go to another screen.
   claim every method except [proceed, play_again, send, take_back, tick] {
@@ -247,6 +255,7 @@ pub fn App.tick(edit self) {
     week: @week,
     screen: @screen,
     replayed: @replayed,
+    debriefs: @debriefs,
     is_paused: @is_paused,
     notices: @notices,
   }
@@ -271,6 +280,7 @@ pub fn App.tick(edit self) {
   if @week.today.is_over() {
     @screen = :evening
     @replayed = @week.today.now
+    @debriefs.push(Debrief.of(@week.today))
   }
 
   for lane in 0..3 { @pause_if_careless(lane) }

@@ -2,9 +2,8 @@
 import extra/tui { Frame, Style }
 import ./app { App }
 import ./day { Day, clock_time }
-import ./debrief
+import ./debrief { Debrief }
 import ./gauges { Severity }
-import ./hindsight
 import ./lane
 import ./page { faint, put_keys, strong, width }
 import ./radio { Tone }
@@ -62,7 +61,7 @@ pub fn evening(app: App) -> Frame {
     frame.put_frame(0, lanes_top + index * lane.height, drawn)
   }
 
-  draw_verdicts(edit frame, app.week.today)
+  draw_debrief(edit frame, app.week.today, app.debriefs[Int(app.week.weekday)])
   put_keys(edit frame, [("enter", "go on"), ("← →", "replay the water"), ("q", "quit")])
   frame
 }
@@ -105,15 +104,14 @@ fn draw_log(edit frame: Frame, day: Day) {
   }
 }
 
-fn draw_verdicts(edit frame: Frame, day: Day) {
+fn draw_debrief(edit frame: Frame, day: Day, debrief: Debrief) {
   for index, descent in day.descents {
-    verdict = debrief.verdict(descent) else panic("every trip has ended by the evening")
     points = descent.trip.points()
     frame.put(1, log_top + index, descent.group.guide, strong)
     frame.append("{points}  ".pad_start(7), Style { color: if points < 0 { :red } else { :green } })
-    frame.append(verdict, Style {})
+    frame.append(debrief.verdicts[index], Style {})
   }
 
-  total = "Today {day.points()} of a possible {hindsight.best_possible(day)}"
+  total = "Today {day.points()} of a possible {debrief.possible}"
   frame.put(width - 1 - total.size, page.height - 1, total, strong)
 }

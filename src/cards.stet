@@ -1,6 +1,6 @@
 // The screens between days.
 import extra/tui { Frame, Style }
-import ./hindsight
+import ./debrief { Debrief }
 import ./page { faint, put_centered, put_keys, strong }
 import ./scenery
 import ./trip { Stage }
@@ -67,7 +67,7 @@ fn reputation(score: Int, best: Int) -> Str {
   "The guests have been asking for their money back."
 }
 
-pub fn results(week: Week, beat: Int) -> Frame {
+pub fn results(week: Week, debriefs: [Debrief], beat: Int) -> Frame {
   var frame = backdrop(beat)
   for lane, canyon in island.canyons { frame.put(25 + 13 * lane, text_top, canyon.name, faint) }
   days = week.past + [week.today]
@@ -82,7 +82,7 @@ pub fn results(week: Week, beat: Int) -> Frame {
     frame.put(62, row, "{day.points()}".pad_start(5), Style {})
   }
 
-  best = days.sum(day => hindsight.best_possible(day))
+  best = debriefs.sum(debrief => debrief.possible)
   put_centered(edit frame, text_top + 7, "You scored {week.score()} of a possible {best}.", strong)
   put_centered(edit frame, text_top + 8, reputation(week.score(), best), Style { color: :yellow })
   put_keys(edit frame, [("p", "play another week"), ("q", "quit")])

@@ -1,4 +1,5 @@
 import ./fixtures { finish_day }
+import ./hindsight
 
 test "the results show how each trip ended, and add up all five days" {
   var week = Week.new(42), rows = List<Text>(), score = 0, best = 0
@@ -17,7 +18,8 @@ test "the results show how each trip ended, and add up all five days" {
     _ = week.start_next_day()
   }
 
-  screen = results(week, 0).text()
+  debriefs = (week.past + [week.today]).map(day => Debrief.of(day))
+  screen = results(week, debriefs, 0).text()
   expect ["completed", "STRANDED", "called out"].all(word => screen.contains(word))
   expect screen.lines()[14..19].map(line => line.words().list().join(" ")) == rows
   expect screen.contains("You scored {score} of a possible {best}.")

@@ -1,10 +1,23 @@
 // What the evening says about a finished day.
-import ./day { Descent, clock_time }
+import ./day { Day, Descent, clock_time }
 import ./hindsight { could_have_finished }
 import ./river { flood_level }
 import ./slope { Minute }
 import ./trip { hold_limit }
 import ./weather { setting_off }
+
+// A verdict on each trip, and the most that the day could have earned.
+pub data Debrief { verdicts: List<Text>, possible: Int }
+
+// This searches every way to have played the day, so it's too slow to call while drawing.
+pub fn Debrief.of(day: Day) -> Debrief {
+  claim result.possible == hindsight.best_possible(day)
+  claim result.verdicts.size == 3
+  claim every lane, descent in day.descents { result.verdicts[lane] == verdict(descent) }
+
+  verdicts = day.descents.map(descent => verdict(descent) else panic("every trip has ended"))
+  Debrief { verdicts, possible: hindsight.best_possible(day) }
+}
 
 // Returns a line on how a trip went, or none if it hasn't ended.
 pub fn verdict(descent: Descent) -> Text? {

@@ -62,7 +62,7 @@ fn draw_screen(app: App) -> Frame {
     :morning => cards.morning(app.week, beat())
     :watching => board.watching(app)
     :evening => board.evening(app)
-    :results => cards.results(app.week, beat())
+    :results => cards.results(app.week, app.debriefs, beat())
   }
 }
 

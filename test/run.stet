@@ -54,8 +54,6 @@ fn main() {
     (keys, points) = if day == 5 { ("\r1h2h3h", -150) } else { ("\r1l2l3l", 22) }
     terminal.add(keys.bytes)
     wait_for(terminal, edit screen, "Today {points} of a possible")
-
-    // A step of the replay works out the whole evening again.
     press_for(terminal, edit screen, "\x1b[D", "REPLAY")
   }
 
