@@ -145,18 +145,6 @@ pub spec fn Day.is_after_sending(self, earlier: Day, lane: Lane, message: Messag
 pub fn Day.send(edit self, lane: Lane, message: Message) {
   claim @is_after_sending(old self, lane, message)
 
-  // A message is for one group alone.
-  claim every other in 0..3 {
-    if other != lane { @descents[other] == (old @descents)[other] }
-  }
-
-  spec chosen = (old @descents)[lane]
-  claim if chosen.trip.stage == :descending and chosen.trip.may_be_sent(message, chosen.canyon) {
-    @descents[lane].trip.outbox == message
-  } else {
-    @descents[lane] == chosen
-  }
-
   edit descent = @descents[lane]
   if descent.trip.may_be_sent(message, descent.canyon) { descent.trip.send(message) }
 }

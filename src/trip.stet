@@ -1,5 +1,6 @@
 // One group's way down its canyon, and the messages that reach it.
-import ./gauges
+part trip_checks
+
 import ./island { Canyon, Cell, canyon_length }
 import ./river { River }
 import ./slope { Minute }
@@ -169,7 +170,9 @@ pub spec fn Trip.after_minute(
   river: River,
   now: Int,
 ) -> Trip {
+  // No messages can keep a group in its canyon forever.
   claim if @stage == :descending { result.most_minutes_left() < @most_minutes_left() }
+
   claim result.outbox is none
 
   if @stage != :descending { return Trip { ..self, outbox: none } }
@@ -209,7 +212,8 @@ pub spec fn Trip.after_minute(
   }
 }
 
-// Plays the minute that ends at `now`.
+// Plays the minute that ends at `now`. These claims say all that it does. What follows from them
+// is in trip_checks.stet.
 pub fn Trip.advance(edit self, canyon: Canyon, river: River, now: Minute) {
   claim @without_message() == (old self).after_minute(old @outbox, canyon, river, now)
   claim if old @stage != :descending { self == old self }
@@ -219,90 +223,6 @@ pub fn Trip.advance(edit self, canyon: Canyon, river: River, now: Minute) {
     @orders == (old @outbox else old @orders) and @outbox is none
   } else {
     @orders == old @orders and @outbox == old @outbox
-  }
-
-  // A group that can be reached stays so until it's in contact, or a flood catches it. One that
-  // can't is never in contact again.
-  spec was_reachable = (old self).can_be_reached(canyon)
-  spec was_in_contact = (old self).is_in_contact(canyon)
-  spec was_out_already = old @orders == :leave and canyon.exits.has(old @cell)
-  claim if not was_reachable { not was_in_contact and not @can_be_reached(canyon) }
-  claim if was_reachable and not was_out_already and canyon.has_no_contact_at_mouth() {
-    was_in_contact or @can_be_reached(canyon) or @stage == :stranded
-  }
-
-  // The group can't skip a contact point or an exit.
-  claim @cell == old @cell or @cell == old @cell + 1
-
-  // On high ground, with HOLD as its last word, it stays put until it's lifted out. No other minute
-  // counts as held.
-  spec holds = old @stage == :descending
-    and canyon.high_ground().has(old @cell)
-    and (old @outbox else old @orders) == :hold
-  claim @minutes_held == old @minutes_held + if holds { 1 } else { 0 }
-  claim if holds {
-    @cell == old @cell
-      and @minutes_in_cell == old @minutes_in_cell
-      and @stage is :descending | :lifted_out
-  }
-
-  // Whatever the water does, a holding group stays up unless the base tells it to come down.
-  claim if (old self).is_holding(canyon) {
-    (@is_holding(canyon) or @stage == :lifted_out) == (old @outbox is none or old @outbox == :hold)
-  }
-
-  // Otherwise it crosses each cell at its own pace. It stays up to 8 minutes longer only at a
-  // contact point where it has heard nothing, and not if it's making for an exit or high ground.
-  spec is_answered =
-    old @has_heard or (canyon.contact_points.has(old @cell) and old @outbox is not none)
-  spec waits = canyon.contact_points.has(old @cell) and not is_answered and old @orders == :go_on
-  spec stay = if waits { old @pace + 8 } else { old @pace }
-  claim @pace == old @pace
-  claim if old @stage == :descending and not holds {
-    if old @minutes_in_cell + 1 < stay {
-      @cell == old @cell
-        and @minutes_in_cell == old @minutes_in_cell + 1
-        and @has_heard == is_answered
-    } else {
-      @cell == old @cell + 1 and @minutes_in_cell == 0 and not @has_heard
-    }
-  }
-
-  // No messages can keep a group in its canyon forever.
-  claim if old @stage == :descending { @most_minutes_left() < (old self).most_minutes_left() }
-
-  claim if old @stage == :descending and @stage != :completed {
-    (@stage == :climbed_out) == (@orders == :leave and canyon.exits.has(@cell))
-  }
-
-  claim if old @stage == :descending and @stage is :descending | :stranded {
-    (@stage == :stranded) == (river.is_flooded(@cell, now) and not @is_holding(canyon))
-  }
-
-  // The countdown to an exit loses a minute each minute, and the group climbs out as it runs out.
-  // Only another message or a flood can stop that. If it was at an exit, the claims above had it
-  // out already.
-  spec is_between_exits = canyon.has_exits_in_order() and not canyon.exits.has(old @cell)
-  claim if is_between_exits and @orders == :leave and @stage != :stranded {
-    match (old self).minutes_to_exit(canyon) {
-      none => true
-      some(1) => @stage == :climbed_out
-      some(minutes) => @stage == :descending and @minutes_to_exit(canyon) == minutes - 1
-    }
-  }
-
-  // The countdown to high ground is as exact, and the group is safe as it runs out.
-  claim if canyon.has_high_ground_in_order() and @orders == :hold {
-    match (old self).minutes_to_high_ground(canyon) {
-      none => true
-      some(1) => @is_holding(canyon)
-      some(minutes) => @stage == :stranded or @minutes_to_high_ground(canyon) == minutes - 1
-    }
-  }
-
-  // No group is caught by water that the base had no way to see.
-  claim if old @stage == :descending and @stage == :stranded {
-    gauges.showed_flood(river, @cell, now)
   }
 
   if @stage != :descending { return }
