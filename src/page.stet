@@ -1,5 +1,5 @@
 // The size of every screen, and what they all draw in the same way.
-import extra/tui { Frame, Run, Style }
+import extra/tui { Frame, Style }
 
 pub const width = 80
 pub const height = 24

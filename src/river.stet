@@ -1,5 +1,5 @@
 // The water in one canyon over one day.
-import ./island { Cell, Stream, min_travel }
+import ./island { Cell, Stream }
 import ./slope { Minute, Rain, Sample }
 
 // A flow of this much is a flood. Flows are in the same unit as Rain.

@@ -1,7 +1,7 @@
 // What the dealer and hindsight share, as they follow every way to play a trip, minute by minute.
 import ./day { Descent }
 import ./slope { Minute }
-import ./trip { Message, Trip }
+import ./trip { Message, Trip, hold_limit, radio_wait, slowest_pace }
 
 // Returns the trip a minute after `now`, if `message` is what the base is sending.
 pub fn outcome(descent: Descent, trip: Trip, message: Message?, now: Minute) -> Trip {
@@ -14,10 +14,13 @@ pub fn outcome(descent: Descent, trip: Trip, message: Message?, now: Minute) -> 
 }
 
 // Sorting by this puts trips that differ only in their holds together, with the least held first.
+// Each field is a digit, whose base is the number of values that the field can have.
 fn rank(trip: Trip) -> Int {
-  place = trip.cell * 16 + trip.minutes_in_cell
-  word = Int(trip.orders) * 2 + if trip.has_heard { 1 } else { 0 }
-  (place * 8 + word) * 128 + trip.minutes_held
+  var digits = Int(trip.cell)
+  digits = digits * (slowest_pace + radio_wait) + trip.minutes_in_cell
+  digits = digits * Message.all.size + Int(trip.orders)
+  digits = digits * 2 + if trip.has_heard { 1 } else { 0 }
+  digits * (hold_limit + 1) + trip.minutes_held
 }
 
 // Drops the trips that another covers. Without this, a search would follow each length of hold.

@@ -18,8 +18,10 @@ pub const lifting_penalty = 50
 // A completed trip earns this after the longest hold, and it's still more than any exit earns.
 pub const least_completion_points = completion_points - (hold_limit - 1) / 2
 
+pub const slowest_pace = 5
+
 // The minutes that a group takes over each cell.
-pub type Pace = Int where 3 <= it <= 5
+pub type Pace = Int where 3 <= it <= slowest_pace
 
 pub table Message | word: Str {
   go_on           | "CONTINUE"
