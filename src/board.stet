@@ -5,7 +5,7 @@ import ./day { Day, clock_time }
 import ./debrief { Debrief }
 import ./gauges { Severity }
 import ./lane
-import ./page { faint, put_keys, strong, width }
+import ./page { contact_style, exit_style, faint, put_keys, strong, width }
 import ./radio { Tone }
 import ./slope { Minute }
 import ./week { Week }
@@ -82,11 +82,11 @@ fn draw_legend(edit frame: Frame) {
     frame.append(" {severity.name} ", faint)
   }
 
-  frame.append(" R", lane.contact_style)
+  frame.append(" R", contact_style)
   frame.append(" radio ", faint)
-  frame.append("H", lane.contact_style)
+  frame.append("H", contact_style)
   frame.append(" high ", faint)
-  frame.append("E", lane.exit_style)
+  frame.append("E", exit_style)
   frame.append(" exit", faint)
 }
 

@@ -1,8 +1,8 @@
 // The page that explains how to play.
 import extra/tui { Frame, Style }
 import ./gauges { Severity, hut_interval }
-import ./lane { contact_style, exit_style, severity_color, warning_style }
-import ./page { faint, put_keys, strong }
+import ./lane { severity_color }
+import ./page { contact_style, exit_style, faint, put_keys, strong, warning_style }
 import ./river { flood_level }
 import ./trip { completion_points, hold_limit, lifting_penalty, radio_wait, stranding_penalty }
 

@@ -8,10 +8,11 @@ import ./care
 import ./day { Descent }
 import ./gauges { Severity }
 import ./island { Canyon, canyon_length }
-import ./page { faint, width }
+import ./page { contact_style, exit_style, faint, strong, warning_style, width }
 import ./river { Catchment }
 import ./slope { Minute, Sample }
-import ./trip { Trip, exit_points, hold_limit }
+import ./status
+import ./trip { Trip, exit_points }
 import ./warning { shows_warning }
 
 pub const height = 6
@@ -20,11 +21,15 @@ const table_width = 21
 const canyon_left = width - 1 - canyon_length
 const canyon_row = 4
 
-const bars = ["▁", "▂", "▃", "▄", "▅", "▆", "▇", "█"]
+// A title line ends with WARNING, and has just room before that for the longest notice.
+const warning_label = " WARNING "
+const warning_left = width - 1 - warning_label.size
+const notice_left = warning_left - " {status.of_notice(:too_late)} ".size
 
-pub const contact_style = Style { color: :magenta, bold: true }
-pub const exit_style = Style { color: :green, bold: true }
-pub const warning_style = Style { color: :yellow, bold: true, reverse: true }
+// Ground that's this wet sheds most of its rain, so its reading is in bold. No rule depends on it.
+const soaked = 70
+
+const bars = ["▁", "▂", "▃", "▄", "▅", "▆", "▇", "█"]
 
 pub table severity_color(severity: Severity) -> Color {
   :light    => :cyan
@@ -57,9 +62,9 @@ pub fn draw(
 
   if shows_water { draw_water(edit frame, descent, now) }
   draw_group(edit frame, descent.trip)
-  (status, status_style) = status_line(descent)
-  frame.put(1, canyon_row, status, status_style)
-  (message, message_style) = message_line(descent)
+  (doing, doing_style) = status.of_group(descent)
+  frame.put(1, canyon_row, doing, doing_style)
+  (message, message_style) = status.of_message(descent)
   frame.put(1, canyon_row + 1, message, message_style)
   frame
 }
@@ -71,26 +76,16 @@ fn draw_title(edit frame: Frame, descent: Descent, number: Int, is_selected: Boo
   frame.append(" {descent.group.guide}'s {descent.group.guests} ", Style { dim: not is_selected })
 }
 
-fn wording(notice: Notice) -> Text {
-  match notice {
-    :no_high_ground => "No high ground ahead"
-    :taken_back(message) => "{message.word} taken back"
-    :nothing_to_take_back => "Nothing to take back"
-    :too_late => "Too late to take back"
-    :still_send(message) => "Still send {message.word}?"
-  }
-}
-
 fn draw_notices(edit frame: Frame, descent: Descent, now: Minute, notice: Notice?) {
   if descent.trip.stage != :descending { return }
 
   if notice is some(shown) {
     color: Color = if shown is :taken_back(_) { :green } else { :red }
-    frame.put(width - 33, 0, " {wording(shown)} ", Style { color })
+    frame.put(notice_left, 0, " {status.of_notice(shown)} ", Style { color })
   }
 
   if shows_warning(descent.river, descent.trip.cell, now) {
-    frame.put(width - 10, 0, " WARNING ", warning_style)
+    frame.put(warning_left, 0, warning_label, warning_style)
   }
 }
 
@@ -141,10 +136,8 @@ fn draw_readings(edit frame: Frame, catchment: Catchment, row: Int, now: Minute)
     "{sample.rain}".pad_start(4),
     if sample.rain == 0 { faint } else { rain_style(sample) },
   )
-  frame.put(15, row, "{sample.wetness}%".pad_start(5), Style {
-    dim: sample.wetness < 70,
-    bold: sample.wetness >= 70,
-  })
+  is_soaked = sample.wetness >= soaked
+  frame.put(15, row, "{sample.wetness}%".pad_start(5), if is_soaked { strong } else { faint })
 }
 
 // Returns the report that a column's bar stands for.
@@ -190,50 +183,4 @@ fn draw_group(edit frame: Frame, trip: Trip) {
   }
 
   frame.put(canyon_left + trip.cell, canyon_row, mark, Style { color, bold: true, reverse: true })
-}
-
-fn status_line(descent: Descent) -> (Text, Style) {
-  trip = descent.trip
-  match trip.stage {
-    :completed => ("Trip completed. +{trip.points()}", exit_style)
-    :climbed_out => ("Climbed out safely. +{trip.points()}", Style { color: :green })
-    :lifted_out => ("Lifted out. {trip.points()}", Style { color: :yellow, bold: true })
-    :stranded => ("STRANDED on a ledge. {trip.points()}", Style { color: :red, bold: true })
-    :descending if trip.minutes_to_exit(descent.canyon) is some(minutes) =>
-      ("Making for the exit, {minutes} min away", Style {})
-    :descending if trip.minutes_to_high_ground(descent.canyon) is some(minutes) =>
-      ("Making for high ground, {minutes} min away", Style {})
-    :descending if trip.is_holding(descent.canyon) =>
-      ("Holding on high ground, {hold_limit - trip.minutes_held} min left", contact_style)
-    :descending if trip.is_waiting_for_word(descent.canyon) => {
-      minutes = trip.minutes_left_in_cell(descent.canyon)
-      (" ON THE RADIO, going on in {minutes} min ", Style { ..contact_style, reverse: true })
-    }
-    :descending if trip.is_in_contact(descent.canyon) =>
-      ("On the radio, about to move", contact_style)
-    :descending => (whats_next(descent), Style {})
-  }
-}
-
-fn whats_next(descent: Descent) -> Text {
-  canyon = descent.canyon
-  trip = descent.trip
-  match canyon.contact_points.first_where(point => point > trip.cell) {
-    some(point) => "Out of contact, next radio in {trip.minutes_to(point, canyon)} min"
-    none => "No more contact, {trip.minutes_to(canyon_length, canyon)} min to the finish"
-  }
-}
-
-fn message_line(descent: Descent) -> (Text, Style) {
-  trip = descent.trip
-  if trip.stage != :descending { return ("", faint) }
-  can_arrive = trip.can_be_reached(descent.canyon)
-  heard = ("{trip.orders.word} heard", Style { color: :green })
-  match trip.outbox {
-    some(message) if can_arrive => ("{message.word} sent, not heard yet", Style { color: :yellow })
-    some(:leave) if trip.orders == :leave => heard
-    some(message) => ("{message.word} can't reach them", Style { color: :red })
-    none if trip.has_heard or trip.orders != :go_on => heard
-    none => ("", faint)
-  }
 }

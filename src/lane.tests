@@ -236,12 +236,12 @@ test "the minutes shown to the next radio, to the end of a wait and to the finis
   group = each(Group.all)
   var day = Day.new(calm_weather(), [group, group, group]), shown = List<(Text, Int)>()
   while day.descents[lane].trip.stage == :descending {
-    words = status_line(day.descents[lane]).0.words().map(word => "{word}")
+    words = status.of_group(day.descents[lane]).0.words().map(word => "{word}")
     shown.push((words[0], words.filter_map(word => word.to_int())[0]))
     day.advance()
   }
 
-  for stretch in shown.chunks_by(status => status.0) {
+  for stretch in shown.chunks_by(line => line.0) {
     for index, (_, minutes) in stretch { expect minutes == stretch.size - index }
   }
 }
@@ -270,7 +270,7 @@ test "whenever a message is sent, it's shown as on its way just if it will be he
       "can't reach them"
     }
 
-    expect message_line(descent).0 == "{message.word} {expected}"
+    expect status.of_message(descent).0 == "{message.word} {expected}"
     if descent.trip.cell == called_out_from { day.send(lane, :leave) }
     day.advance()
   }
@@ -350,6 +350,6 @@ test "every notice fits on a title line, between the group's name and WARNING" {
   )
   script = Script { messages: [], lane: each(0..3), group: each(Group.all), bursts: cloudburst }
   title = row_of(draw(script.descent_at(at(8, 9)), 1, at(8, 9), true, notice: notice), 0)
-  expect title.contains(script.group.guests) and title.contains("━ {wording(notice)} ")
+  expect title.contains(script.group.guests) and title.contains("━ {status.of_notice(notice)} ")
   expect title.ends_with(" WARNING ━")
 }

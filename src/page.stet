@@ -6,6 +6,9 @@ pub const height = 24
 
 pub const faint = Style { dim: true }
 pub const strong = Style { bold: true }
+pub const contact_style = Style { color: :magenta, bold: true }
+pub const exit_style = Style { color: :green, bold: true }
+pub const warning_style = Style { color: :yellow, bold: true, reverse: true }
 
 pub fn blank() -> Frame { Frame.new((width, height)) }
 
