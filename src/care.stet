@@ -176,7 +176,6 @@ pub proof fn is_enough_after_minute(earlier: Day, day: Day) {
   } by {
     (before, after) = (earlier.descents[lane], day.descents[lane])
     prove was_careful(before)
-    prove after.steps[before.steps.size].before == before.trip
     prove after.steps[before.steps.size].after == after.trip
     waited = before.next(before.trip.unanswered(), none, earlier.now)
     prove before.trip.without_message() == before.trip.unanswered() or before.can_wait_again()
