@@ -1,4 +1,4 @@
-// A player at the game, with no terminal. The tests in this folder play through it, by keys alone.
+// A player at the game, with no terminal. The tests in this folder play through it.
 import extra/term_ui as ui
 import extra/tui { Frame }
 import ../app { App }
